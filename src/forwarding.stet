@@ -1,0 +1,48 @@
+// Assembles a load's value from pending stores that overlap it in any way. All eight lanes are
+// handled at once, by masks.
+import ./memory { Span }
+import ./window { Slots, Window, only, slot_count }
+
+// What each slot's load or store touches, and what each store will write.
+pub data Accesses { spans: [Span; slot_count], values: [u64; slot_count] }
+
+pub fn Accesses.new() -> Accesses {
+  Accesses { spans: [Span { address: 0, size: 8 }; slot_count], values: [u64(0); slot_count] }
+}
+
+// The part of a load that comes from stores.
+pub data Forwarded {
+  suppliers: Slots = 0,  // the stores that give it at least one byte
+  lanes: u64 = 0,        // a mask of the bytes that they give
+  value: u64 = 0,
+}
+
+// Fills in the other bytes from what memory holds.
+pub fn Forwarded.over(self, in_memory: u64) -> u64 { @value | (in_memory & ~@lanes) }
+
+// Takes each byte of the load from the newest of these stores that writes it.
+pub inline fn Accesses.forward(self, window: Window, stores: Slots, load: Span) -> Forwarded {
+  var found = Forwarded {}, left = stores
+  while left != 0 and found.lanes != load.lanes() {
+    slot = window.newest(left)
+    left &= ~only(slot)
+    lanes = overlap(@spans[slot], load) & ~found.lanes
+    if lanes != 0 {
+      found.suppliers |= only(slot)
+      found.lanes |= lanes
+      found.value |= align(@values[slot], @spans[slot], load) & lanes
+    }
+  }
+
+  found
+}
+
+// Returns a mask of the load's lanes that the store writes.
+pub fn overlap(store: Span, load: Span) -> u64 { align(store.lanes(), store, load) & load.lanes() }
+
+// Moves each of a store's lanes to the load's lane for the same address.
+fn align(word: u64, store: Span, load: Span) -> u64 {
+  ahead = load.offset_of(store.address)
+  behind = store.offset_of(load.address)
+  if ahead < 8 { word <<% (8 * ahead) } else if behind < 8 { word >> (8 * behind) } else { 0 }
+}

@@ -1,0 +1,76 @@
+// The order of the instructions that are in flight. Each has a slot in a ring of 64, so any set of
+// them is one u64, and a question such as "is any older store's address unknown?" is a few bit
+// operations.
+
+pub const slot_count = 64
+
+pub type Slot = Int where 0 <= it < slot_count
+
+// A set of slots. Slot n is bit n.
+pub type Slots = u64
+
+pub fn only(slot: Slot) -> Slots {
+  claim every other in 0..64 { has(result, other) == (other == slot) } by bits
+
+  u64(1) << slot
+}
+
+pub fn has(slots: Slots, slot: Slot) -> Bool { (slots >> slot) & 1 == 1 }
+
+// Visits the slots by number, for work whose order doesn't matter.
+pub inline fn each_slot(slots: Slots, visit: fn(Slot)) {
+  var left = slots
+  while left != 0 {
+    visit(left.trailing_zeros())
+    left &= left - 1
+  }
+}
+
+// The oldest instruction is in the slot `head`, and the others follow it around the ring.
+pub data Window { head: Slot = 0, size: Occupancy = 0 }
+type Occupancy = Int where 0 <= it <= slot_count
+
+// Returns how many instructions are ahead of this one.
+pub fn Window.age_rank(self, slot: Slot) -> Slot { (slot - @head) & (slot_count - 1) }
+
+pub fn Window.slot_at(self, rank: Int) -> Slot { (@head + rank) & (slot_count - 1) }
+
+pub fn Window.older_than(self, slot: Slot) -> Slots {
+  claim every other in 0..64 { has(result, other) == (@age_rank(other) < @age_rank(slot)) } by bits
+
+  (only(@age_rank(slot)) - 1).rotate_left(@head)
+}
+
+// This includes the empty slots.
+pub fn Window.newer_than(self, slot: Slot) -> Slots {
+  claim every other in 0..64 { has(result, other) == (@age_rank(other) > @age_rank(slot)) } by bits
+
+  ~(@older_than(slot) | only(slot))
+}
+
+pub fn Window.oldest(self, slots: Slots) -> Slot {
+  require slots != 0
+  claim has(slots, result) by bits
+  claim slots & @older_than(result) == 0 by bits
+
+  @slot_at(slots.rotate_right(@head).trailing_zeros())
+}
+
+pub fn Window.newest(self, slots: Slots) -> Slot {
+  require slots != 0
+  claim has(slots, result) by bits
+  claim slots & @newer_than(result) == 0 by bits
+
+  @slot_at(slot_count - 1 - slots.rotate_right(@head).leading_zeros())
+}
+
+// Returns the slot for a new instruction.
+pub fn Window.push(edit self) -> Slot {
+  @size += 1
+  @slot_at(@size - 1)
+}
+
+pub fn Window.pop_oldest(edit self) {
+  @size -= 1
+  @head = @slot_at(1)
+}
