@@ -1,4 +1,6 @@
 // Programs for the tests of several modules.
+import random
+import ./assembler { assemble }
 import ./isa { Instruction, Program }
 
 // Makes a valid program from generated instructions, by clearing the fields that each one doesn't
@@ -17,4 +19,31 @@ pub fn valid_program(drafts: [Instruction], data: [u8]) -> Program {
   })
 
   Program { code, data }
+}
+
+// Makes an endless loop in which loads and stores keep overlapping. Their addresses are within a
+// few bytes of the end of memory, and come from registers that are ready early or late.
+pub fn crowded_program(seed: u64) -> Program {
+  var rng = random.new(seed), lines = List<Text>()
+  size = rng.between(4, 40)
+  spread = 1 << rng.between(1, 5)
+  for pc in 0..size {
+    (a, b, c) = (rng.below(5), rng.below(5), rng.below(5))  // These registers hold any value.
+    pointer = rng.between(5, 8)                             // These hold small ones.
+    address = "[r{if rng.chance(0.4) { 0 } else { pointer }}-{rng.below(8)}]"
+    target = if rng.chance(0.9) { min(pc + rng.between(1, 5), size) } else { rng.below(size) }
+    lines.push(match rng.below(14) {
+      0..=3 => "ld{1 << rng.below(4)} r{a}, {address}"
+      4..=7 => "st{1 << rng.below(4)} {address}, r{a}"
+      8 => "rem r{pointer}, r{a}, {spread}"
+      9 => "and r{pointer}, r{a}, {spread - 1}"
+      10 => "{["mul", "div"][rng.below(2)]} r{a}, r{b}, r{c}+{rng.below(1 << 30)}"
+      11 | 12 =>
+        "{["add", "sub", "xor", "shr"][rng.below(4)]} r{a}, r{b}, r{c}+{rng.below(1 << 30)}"
+      else => "{["beq", "bne", "blt", "bge"][rng.below(4)]} r{a}, r{b}, {target}"
+    })
+  }
+
+  program = assemble("{lines.join("\n")}\njmp 0") catch e { panic("{e}") }
+  Program { ..program, data: rng.bytes(48) }
 }

@@ -74,3 +74,13 @@ pub fn Window.pop_oldest(edit self) {
   @size -= 1
   @head = @slot_at(1)
 }
+
+// Drops all but the oldest `kept` instructions, and returns every slot that's now empty.
+pub fn Window.truncate(edit self, kept: Size) -> Slots {
+  require kept <= @size
+  claim @size == kept and @head == old @head
+  claim every slot in 0..64 { has(result, slot) == (@age_rank(slot) >= kept) } by bits
+
+  @size = kept
+  if kept == slot_count { 0 } else { ~@older_than(@slot_at(kept)) }
+}

@@ -1,0 +1,245 @@
+// The out-of-order processor, a cycle at a time.
+//
+// Instructions are fetched in order along the predicted path, execute as soon as they have their
+// operands, and retire in order. Only retiring changes the registers or memory, so canceling an
+// instruction is just forgetting it. Values really flow between instructions, even on a wrong path.
+import ./branch_predictor { BranchPredictor }
+import ./isa { Instruction, Pc, Program, Register, State, register_count }
+import ./load_store { LoadStoreUnit }
+import ./window { Slot, Slots, Window, each_slot, has, only, slot_count }
+
+// The cycles from a load's read until its value can be used, whether or not it's forwarded.
+const read_latency = 3
+
+// This has to be more than the longest latency.
+const calendar_size = 32
+
+pub type Capacity = Int where 1 <= it <= slot_count
+pub type Penalty = Int where 0 <= it <= 1000
+
+pub data Design {
+  window: Capacity = 64,  // instructions in flight
+  width: Capacity = 4,    // instructions that are fetched, that start and that retire in a cycle
+  penalty: Penalty = 8,   // cycles in which nothing is fetched after a cancellation
+}
+
+type Entry {
+  pc: Pc = 0,
+  instruction: Instruction = Instruction { opcode: :halt },
+  value: u64 = 0,
+  is_taken: Bool = false,  // for a branch, the guess until it has executed
+}
+
+// One of the two register operands, for every slot.
+type Operands {
+  values: [u64; slot_count] = [u64(0); slot_count],
+  missing: Slots = 0,
+  readers: [Slots; slot_count] = [u64(0); slot_count],  // who is waiting for each slot's result
+}
+
+pub type Pipeline {
+  code: [Instruction],
+  design: Design,
+  limit: Size?,
+  pub readonly state: State,
+  pub readonly cycle: Size = 0,
+  pub readonly retired: Size = 0,
+
+  branches: BranchPredictor,
+  fetch_pc: Pc = 0,
+  fetch_resumes: Size = 0,
+
+  window: Window = Window {},
+  entries: [Entry; slot_count] = [Entry {}; slot_count],
+  writers: [Slots; register_count] = [u64(0); register_count],
+  left: Operands = Operands {},
+  right: Operands = Operands {},
+  unstarted: Slots = 0,
+  calendar: [Slots; calendar_size] = [u64(0); calendar_size],  // what finishes in each coming cycle
+  finished: Slots = 0,
+  unit: LoadStoreUnit,
+}
+
+// With a limit, it stops when that many instructions have retired.
+pub fn Pipeline.new(program: Program, design: Design, limit: Size? = none) -> Pipeline {
+  Pipeline {
+    code: program.code,
+    design,
+    limit,
+    state: program.initial_state(),
+    branches: BranchPredictor.new(program.code),
+    unit: LoadStoreUnit.new(),
+  }
+}
+
+pub fn Pipeline.is_done(self) -> Bool {
+  (@window.size == 0 and @fetch_pc == @code.size) or @retired == @limit
+}
+
+pub fn Pipeline.run(edit self) {
+  while not @is_done() { @step() }
+}
+
+pub fn Pipeline.step(edit self) {
+  @retire()
+  @finish_due()
+  @unit.read_ready_loads(@window, @state.memory, (load, value) => {
+    @entries[load].value = value
+    @calendar[(@cycle + read_latency) % calendar_size] |= only(load)
+  })
+
+  @start_ready()
+  if @cycle >= @fetch_resumes { @fetch() }
+  @cycle += 1
+}
+
+fn Pipeline.fetch(edit self) {
+  for _ in 0..min(@design.width, @design.window - @window.size) {
+    pc = @fetch_pc
+    instruction = @code.get(pc) else return
+    slot = @window.push()
+    form = instruction.opcode.form
+    is_taken = form == :branch and @branches.expects_taken(pc)
+    @entries[slot] = Entry { pc, instruction, is_taken }
+    @fetch_pc = if form == :halt {
+      @code.size
+    } else if is_taken or form == :jump {
+      instruction.constant
+    } else {
+      pc + 1
+    }
+
+    @left.connect(slot, @source_of(instruction.left))
+    @right.connect(slot, @source_of(instruction.right))
+    if instruction.destination != 0 { @writers[instruction.destination] |= only(slot) }
+    @unstarted |= only(slot)
+    if form == :store {
+      @unit.add_store(slot)
+      if not has(@left.missing, slot) { @unit.set_store_value(slot, @left.values[slot]) }
+    }
+  }
+}
+
+type Source = known(u64) | result_of(Slot)
+
+inline fn Pipeline.source_of(self, register: Register) -> Source {
+  if @writers[register] == 0 { return :known(@state.registers[register]) }
+  writer = @window.newest(@writers[register])
+  if has(@finished, writer) { :known(@entries[writer].value) } else { :result_of(writer) }
+}
+
+inline fn Operands.connect(edit self, slot: Slot, source: Source) {
+  match source {
+    :known(value) => @values[slot] = value
+    :result_of(writer) => {
+      @missing |= only(slot)
+      @readers[writer] |= only(slot)
+    }
+  }
+}
+
+// Passes a result to the instructions that are waiting for it, and returns them.
+inline fn Operands.deliver(edit self, writer: Slot, value: u64) -> Slots {
+  readers = replace(edit @readers[writer], 0)
+  each_slot(readers, reader => { @values[reader] = value })
+  @missing &= ~readers
+  readers
+}
+
+fn Operands.cancel(edit self, slots: Slots) {
+  @missing &= ~slots
+  for edit readers in @readers { readers &= ~slots }
+}
+
+// Starts the oldest instructions that have their operands. A store works out its address without
+// waiting for its value.
+fn Pipeline.start_ready(edit self) {
+  var ready = @unstarted & ~@right.missing & (~@left.missing | @unit.stores())
+  for _ in 0..@design.width {
+    if ready == 0 { return }
+    slot = @window.oldest(ready)
+    ready &= ~only(slot)
+    @unstarted &= ~only(slot)
+    @calendar[(@cycle + @entries[slot].instruction.opcode.latency) % calendar_size] |= only(slot)
+  }
+}
+
+// The oldest goes first, since it may cancel the others.
+fn Pipeline.finish_due(edit self) {
+  today = @cycle % calendar_size
+  while @calendar[today] != 0 {
+    slot = @window.oldest(@calendar[today])
+    @calendar[today] &= ~only(slot)
+    @finish(slot)
+  }
+}
+
+fn Pipeline.finish(edit self, slot: Slot) {
+  instruction = @entries[slot].instruction
+  (left, right) = (@left.values[slot], @right.values[slot])
+  match instruction.opcode.form {
+    :move | :arithmetic => @publish(slot, instruction.compute(left, right))
+
+    // A load comes due twice: with its address, and then with its value.
+    :load if not @unit.has_read(slot) => {
+      @unit.set_load_address(@window, slot, instruction.span(right))
+      return
+    }
+    :load => @publish(slot, @entries[slot].value)
+    :store => @unit.set_store_address(@window, slot, instruction.span(right))
+    :branch => @resolve_branch(slot, instruction.is_taken(left, right))
+    :jump | :halt => {}
+  }
+
+  @finished |= only(slot)
+}
+
+inline fn Pipeline.publish(edit self, slot: Slot, value: u64) {
+  @entries[slot].value = value
+  _ = @right.deliver(slot, value)
+  each_slot(
+    @left.deliver(slot, value) & @unit.stores(),
+    store => @unit.set_store_value(store, value),
+  )
+}
+
+fn Pipeline.resolve_branch(edit self, slot: Slot, is_taken: Bool) {
+  if is_taken == @entries[slot].is_taken { return }
+  @entries[slot].is_taken = is_taken
+  Entry { pc, instruction, .. } = @entries[slot]
+  @restart(@window.age_rank(slot) + 1, if is_taken { instruction.constant } else { pc + 1 })
+}
+
+// Cancels all but the oldest `kept` instructions, and goes on fetching from pc.
+fn Pipeline.restart(edit self, kept: Size, pc: Pc) {
+  canceled = @window.truncate(kept)
+  for edit writers in @writers { writers &= ~canceled }
+  for edit due in @calendar { due &= ~canceled }
+  @left.cancel(canceled)
+  @right.cancel(canceled)
+  @unit.cancel(canceled)
+  @unstarted &= ~canceled
+  @finished &= ~canceled
+  @fetch_pc = pc
+  @fetch_resumes = @cycle + @design.penalty
+}
+
+fn Pipeline.retire(edit self) {
+  for _ in 0..@design.width {
+    slot = @window.head
+    if not has(@finished, slot) or @retired == @limit { return }
+    Entry { pc, instruction, value, is_taken } = @entries[slot]
+    match instruction.opcode.form {
+      :load => @unit.retire_load(slot)
+      :store => @unit.commit_store(slot, edit @state.memory)
+      :branch => @branches.train(pc, is_taken)
+      :move | :arithmetic | :jump | :halt => {}
+    }
+
+    if instruction.destination != 0 { @state.registers[instruction.destination] = value }
+    @writers[instruction.destination] &= ~only(slot)
+    @finished &= ~only(slot)
+    @window.pop_oldest()
+    @retired += 1
+  }
+}
