@@ -16,8 +16,8 @@ SPEC.md is a short brief, so these were decided here.
 2. A canceled store never reaches memory.
 3. All three policies finish with the same registers and memory, which are those of running the
    program one instruction at a time.
-4. A load that went too early is redone with everything after it, and no load is redone for a store
-   that gives it no byte.
+4. A load that went too early is redone with everything after it, and a load whose bytes all came
+   from the right places never counts as a collision.
 5. The report blames the right pair of instructions, and never calls a wait needless if it prevented
    a collision.
 6. A damaged program is refused with a reason, and no program crashes the emulator.

@@ -1,9 +1,11 @@
 // The loads and stores that are in flight. It decides when a load may read, and what it gets.
-import ./forwarding { Accesses }
+import ./forwarding { Accesses, overlap }
 import ./memory { Memory, Span }
+import ./policy { Policy }
 import ./window { Slot, Slots, Window, each_slot, has, only, slot_count }
 
 pub type LoadStoreUnit {
+  policy: Policy,
   accesses: Accesses = Accesses.new(),
 
   // The stores, by whether their address is known yet. Either kind may still lack its value.
@@ -20,7 +22,7 @@ pub type LoadStoreUnit {
   blockers: [Slots; slot_count] = [u64(0); slot_count],
 }
 
-pub fn LoadStoreUnit.new() -> LoadStoreUnit { LoadStoreUnit {} }
+pub fn LoadStoreUnit.new(policy: Policy) -> LoadStoreUnit { LoadStoreUnit { policy } }
 
 pub fn LoadStoreUnit.stores(self) -> Slots { @unknown_stores | @known_stores }
 
@@ -34,23 +36,60 @@ pub fn LoadStoreUnit.set_store_value(edit self, store: Slot, value: u64) {
   @retry(@starved_loads)
 }
 
-pub fn LoadStoreUnit.set_store_address(edit self, window: Window, store: Slot, span: Span) {
+// Returns the oldest load that has read too early for this store, which the caller has to redo.
+pub fn LoadStoreUnit.set_store_address(
+  edit self,
+  window: Window,
+  store: Slot,
+  span: Span,
+) -> Slot? {
   @accesses.spans[store] = span
   @unknown_stores &= ~only(store)
   @known_stores |= only(store)
 
-  each_slot(@held_loads & window.newer_than(store), load => {
+  newer = window.newer_than(store)
+  supplied = @supplied_by(window, store, (@starved_loads | @read_loads) & newer)
+
+  // This store may cover the one whose value they were waiting for.
+  @retry(supplied)
+
+  each_slot(@held_loads & newer, load => {
     @blockers[load] &= ~only(store)
     if @blockers[load] == 0 {
       @held_loads &= ~only(load)
       @ready_loads |= only(load)
     }
   })
+
+  too_early = supplied & @read_loads
+  if too_early == 0 { none } else { window.oldest(too_early) }
+}
+
+// Returns the loads that the store gives a byte to. Overlapping isn't enough, since the stores
+// between the two may cover all of the bytes that they share.
+fn LoadStoreUnit.supplied_by(self, window: Window, store: Slot, loads: Slots) -> Slots {
+  var supplied = u64(0)
+  each_slot(loads, load => {
+    span = @accesses.spans[load]
+    shared_lanes = overlap(@accesses.spans[store], span)
+    if shared_lanes != 0 {
+      between = @known_stores & window.newer_than(store) & window.older_than(load)
+      if shared_lanes & ~@accesses.forward(window, between, span).lanes != 0 {
+        supplied |= only(load)
+      }
+    }
+  })
+
+  supplied
 }
 
 pub fn LoadStoreUnit.set_load_address(edit self, window: Window, load: Slot, span: Span) {
   @accesses.spans[load] = span
-  @blockers[load] = @unknown_stores & window.older_than(load)
+  @blockers[load] = match @policy {
+    :wait => @unknown_stores & window.older_than(load)
+    :never_wait => 0
+  }
+
   if @blockers[load] == 0 { @ready_loads |= only(load) } else { @held_loads |= only(load) }
 }
 

@@ -6,6 +6,8 @@
 import ./branch_predictor { BranchPredictor }
 import ./isa { Instruction, Pc, Program, Register, State, register_count }
 import ./load_store { LoadStoreUnit }
+import ./policy { Pair, Policy }
+import ./tally { Tally }
 import ./window { Slot, Slots, Window, each_slot, has, only, slot_count }
 
 // The cycles from a load's read until its value can be used, whether or not it's forwarded.
@@ -44,6 +46,7 @@ pub type Pipeline {
   pub readonly state: State,
   pub readonly cycle: Size = 0,
   pub readonly retired: Size = 0,
+  pub readonly tally: Tally = Tally {},
 
   branches: BranchPredictor,
   fetch_pc: Pc = 0,
@@ -61,14 +64,19 @@ pub type Pipeline {
 }
 
 // With a limit, it stops when that many instructions have retired.
-pub fn Pipeline.new(program: Program, design: Design, limit: Size? = none) -> Pipeline {
+pub fn Pipeline.new(
+  program: Program,
+  policy: Policy,
+  design: Design,
+  limit: Size? = none,
+) -> Pipeline {
   Pipeline {
     code: program.code,
     design,
     limit,
     state: program.initial_state(),
     branches: BranchPredictor.new(program.code),
-    unit: LoadStoreUnit.new(),
+    unit: LoadStoreUnit.new(policy),
   }
 }
 
@@ -186,7 +194,9 @@ fn Pipeline.finish(edit self, slot: Slot) {
       return
     }
     :load => @publish(slot, @entries[slot].value)
-    :store => @unit.set_store_address(@window, slot, instruction.span(right))
+    :store => if @unit.set_store_address(@window, slot, instruction.span(right)) is some(load) {
+      @redo(load, slot)
+    }
     :branch => @resolve_branch(slot, instruction.is_taken(left, right))
     :jump | :halt => {}
   }
@@ -207,7 +217,17 @@ fn Pipeline.resolve_branch(edit self, slot: Slot, is_taken: Bool) {
   if is_taken == @entries[slot].is_taken { return }
   @entries[slot].is_taken = is_taken
   Entry { pc, instruction, .. } = @entries[slot]
-  @restart(@window.age_rank(slot) + 1, if is_taken { instruction.constant } else { pc + 1 })
+  kept = @window.age_rank(slot) + 1
+  @tally.mispredictions.add(@window.size - kept)
+  @restart(kept, if is_taken { instruction.constant } else { pc + 1 })
+}
+
+// Cancels a load that collided with a store, and everything after it.
+fn Pipeline.redo(edit self, load: Slot, store: Slot) {
+  pair = Pair { load: @entries[load].pc, store: @entries[store].pc }
+  kept = @window.age_rank(load)
+  @tally.add_collision(pair, @window.size - kept)
+  @restart(kept, pair.load)
 }
 
 // Cancels all but the oldest `kept` instructions, and goes on fetching from pc.
@@ -217,6 +237,7 @@ fn Pipeline.restart(edit self, kept: Size, pc: Pc) {
   for edit due in @calendar { due &= ~canceled }
   @left.cancel(canceled)
   @right.cancel(canceled)
+  @tally.canceled_stores += (@unit.stores() & canceled).count_ones()
   @unit.cancel(canceled)
   @unstarted &= ~canceled
   @finished &= ~canceled

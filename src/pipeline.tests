@@ -2,19 +2,29 @@ import ./assembler { assemble }
 import ./helpers { crowded_program, valid_program }
 import ./in_order
 import ./isa { Opcode }
+import ./tally { Cost }
 
-fn cycles(source: Str, design: Design = Design {}) -> Int {
+fn finished(source: Str, policy: Policy, design: Design = Design {}) -> (Int, Tally) {
   program = assemble(source)
-  var pipeline = Pipeline.new(program, design)
+  var pipeline = Pipeline.new(program, policy, design)
   pipeline.run()
   expect pipeline.state == in_order.run(program)
-  pipeline.cycle
+  (pipeline.cycle, pipeline.tally)
+}
+
+fn cycles(source: Str, design: Design = Design {}) -> Int { finished(source, :wait, design).0 }
+
+fn tally_of(source: Str, policy: Policy, design: Design = Design {}) -> Tally {
+  finished(source, policy, design).1
 }
 
 fn expect_in_order_result(program: Program, design: Design, limit: Size) {
-  var pipeline = Pipeline.new(program, design, limit)
-  pipeline.run()
-  expect pipeline.state == in_order.run(program, limit)
+  expected = in_order.run(program, limit)
+  for policy in Policy.all {
+    var pipeline = Pipeline.new(program, policy, design, limit)
+    pipeline.run()
+    expect pipeline.state == expected
+  }
 }
 
 test "every latency fits in the calendar" { expect 1 <= each(Opcode.all).latency < calendar_size }
@@ -34,7 +44,7 @@ test "instructions overlap unless one needs another, or the window is full" {
 
 test "a store on a mispredicted path never reaches memory" {
   program = assemble("div r1, r0, 1\nbeq r1, r0, end\nset r2, 7\nst1 [0], r2\nld1 r3, [0]\nend:")
-  var pipeline = Pipeline.new(program, Design {}), was_forwarded = false
+  var pipeline = Pipeline.new(program, each(Policy.all), Design {}), was_forwarded = false
   while not pipeline.is_done() {
     pipeline.step()
     was_forwarded = was_forwarded or pipeline.entries[4].value == 7
@@ -42,6 +52,41 @@ test "a store on a mispredicted path never reaches memory" {
   }
 
   expect was_forwarded and pipeline.state == program.initial_state()
+}
+
+// Instruction 2 stores four bytes at 8, but its address takes a division.
+const slow_store = "set r2, -1\ndiv r1, r0, 1\nst4 [r1+8], r2\n"
+
+test "a load that went too early is redone, with everything after it" {
+  tally = tally_of("{slow_store}ld1 r3, [20]\nld4 r4, [11]\nst1 [30], r4\nld1 r5, [8]", :never_wait)
+  expect tally.pairs.keys() == [Pair { load: 4, store: 2 }]
+  expect tally.pairs.values()[0].collisions == Cost { times: 1, total: 3 }
+  expect tally.canceled_stores == 1
+}
+
+test "a load isn't redone for a store that's beside it, after it or covered" {
+  rest = each(
+    "ld8 r3, [0]",
+    "ld8 r3, [12]",
+    "st2 [10], r0\nld4 r3, [10]",
+    "st1 [10], r0\nst2 [11], r0\nld4 r3, [10]",
+  )
+  expect tally_of(slow_store + rest, :never_wait).pairs.is_empty()
+  expect tally_of("ld4 r3, [8]\n{slow_store}", :never_wait).pairs.is_empty()
+}
+
+test "one byte that isn't covered is enough for a collision" {
+  expect tally_of("{slow_store}st2 [8], r0\nst1 [11], r0\nld4 r3, [8]", :never_wait).pairs.keys()
+    == [Pair { load: 5, store: 2 }]
+}
+
+test "a load waits for the value of a store that it's known to need" {
+  expect tally_of("div r1, r0, 0\nst1 [8], r1\nld2 r2, [7]", each(Policy.all)).pairs.is_empty()
+}
+
+test "a load that passes an unrelated store saves time" {
+  source = "{slow_store}ld1 r3, [20]\ndiv r3, r3, 1"
+  expect finished(source, :wait).0 == 47 and finished(source, :never_wait).0 == 27
 }
 
 test "crowded loads and stores give the in-order result" (seed: u64, design: Design) {

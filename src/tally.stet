@@ -1,0 +1,24 @@
+// What a run cost, and which instructions were responsible.
+import ./policy { Pair }
+
+// How often something happened, and how many cycles or instructions that came to.
+pub data Cost { times: Size = 0, total: Size = 0 }
+
+pub fn Cost.add(edit self, amount: Size) {
+  @times += 1
+  @total += amount
+}
+
+pub data PairCosts {
+  collisions: Cost = Cost {},  // in instructions canceled
+}
+
+pub data Tally {
+  pairs: Map<Pair, PairCosts> = Map(),
+  mispredictions: Cost = Cost {},  // in instructions canceled
+  canceled_stores: Size = 0,
+}
+
+pub fn Tally.add_collision(edit self, pair: Pair, canceled: Size) {
+  @pairs.get_or_insert(pair, PairCosts {}).collisions.add(canceled)
+}
