@@ -1,12 +1,24 @@
 // The loads and stores that are in flight. It decides when a load may read, and what it gets.
 import ./forwarding { Accesses, overlap }
+import ./isa { Pc }
 import ./memory { Memory, Span }
-import ./policy { Policy }
+import ./policy { Pair, Policy, Wait }
 import ./window { Slot, Slots, Window, each_slot, has, only, slot_count }
+
+// How long a load was held for unknown addresses. It needed the wait until the last store that
+// gives it bytes was known, and not after that.
+type Hold {
+  since: Size = 0,
+  needed_until: Size = 0,
+  until: Size = 0,
+  last_supplier: Pc = 0,
+  last_blocker: Pc = 0,
+}
 
 pub type LoadStoreUnit {
   policy: Policy,
   accesses: Accesses = Accesses.new(),
+  pcs: [Pc; slot_count] = [0; slot_count],
 
   // The stores, by whether their address is known yet. Either kind may still lack its value.
   unknown_stores: Slots = 0,
@@ -20,6 +32,7 @@ pub type LoadStoreUnit {
   read_loads: Slots = 0,
 
   blockers: [Slots; slot_count] = [u64(0); slot_count],
+  holds: [Hold; slot_count] = [Hold {}; slot_count],
 }
 
 pub fn LoadStoreUnit.new(policy: Policy) -> LoadStoreUnit { LoadStoreUnit { policy } }
@@ -28,7 +41,12 @@ pub fn LoadStoreUnit.stores(self) -> Slots { @unknown_stores | @known_stores }
 
 pub fn LoadStoreUnit.has_read(self, load: Slot) -> Bool { has(@read_loads, load) }
 
-pub fn LoadStoreUnit.add_store(edit self, store: Slot) { @unknown_stores |= only(store) }
+pub fn LoadStoreUnit.add_load(edit self, load: Slot, pc: Pc) { @pcs[load] = pc }
+
+pub fn LoadStoreUnit.add_store(edit self, store: Slot, pc: Pc) {
+  @pcs[store] = pc
+  @unknown_stores |= only(store)
+}
 
 pub fn LoadStoreUnit.set_store_value(edit self, store: Slot, value: u64) {
   @accesses.values[store] = value
@@ -42,20 +60,27 @@ pub fn LoadStoreUnit.set_store_address(
   window: Window,
   store: Slot,
   span: Span,
+  cycle: Size,
 ) -> Slot? {
   @accesses.spans[store] = span
   @unknown_stores &= ~only(store)
   @known_stores |= only(store)
 
   newer = window.newer_than(store)
-  supplied = @supplied_by(window, store, (@starved_loads | @read_loads) & newer)
+  supplied = @supplied_by(window, store, (@held_loads | @starved_loads | @read_loads) & newer)
 
   // This store may cover the one whose value they were waiting for.
   @retry(supplied)
 
   each_slot(@held_loads & newer, load => {
+    edit hold = @holds[load]
+    if has(supplied, load) {
+      (hold.needed_until, hold.last_supplier) = (cycle, @pcs[store])
+    }
+
     @blockers[load] &= ~only(store)
     if @blockers[load] == 0 {
+      (hold.until, hold.last_blocker) = (cycle, @pcs[store])
       @held_loads &= ~only(load)
       @ready_loads |= only(load)
     }
@@ -83,8 +108,15 @@ fn LoadStoreUnit.supplied_by(self, window: Window, store: Slot, loads: Slots) ->
   supplied
 }
 
-pub fn LoadStoreUnit.set_load_address(edit self, window: Window, load: Slot, span: Span) {
+pub fn LoadStoreUnit.set_load_address(
+  edit self,
+  window: Window,
+  load: Slot,
+  span: Span,
+  cycle: Size,
+) {
   @accesses.spans[load] = span
+  @holds[load] = Hold { since: cycle, needed_until: cycle, until: cycle }
   @blockers[load] = match @policy {
     :wait => @unknown_stores & window.older_than(load)
     :never_wait => 0
@@ -117,7 +149,20 @@ pub inline fn LoadStoreUnit.read_ready_loads(
   })
 }
 
-pub fn LoadStoreUnit.retire_load(edit self, load: Slot) { @read_loads &= ~only(load) }
+// Passes on the load's waits. It has two if it was still held after its last supplier was known.
+pub inline fn LoadStoreUnit.retire_load(edit self, load: Slot, on_wait: fn(Wait)) {
+  @read_loads &= ~only(load)
+  hold = @holds[load]
+  if hold.needed_until > hold.since {
+    pair = Pair { load: @pcs[load], store: hold.last_supplier }
+    on_wait(Wait { pair, cycles: hold.needed_until - hold.since, is_needed: true })
+  }
+
+  if hold.until > hold.needed_until {
+    pair = Pair { load: @pcs[load], store: hold.last_blocker }
+    on_wait(Wait { pair, cycles: hold.until - hold.needed_until, is_needed: false })
+  }
+}
 
 pub fn LoadStoreUnit.commit_store(edit self, store: Slot, edit memory: Memory) {
   require has(@known_stores & @stores_with_value, store)

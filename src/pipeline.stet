@@ -121,8 +121,9 @@ fn Pipeline.fetch(edit self) {
     @right.connect(slot, @source_of(instruction.right))
     if instruction.destination != 0 { @writers[instruction.destination] |= only(slot) }
     @unstarted |= only(slot)
+    if form == :load { @unit.add_load(slot, pc) }
     if form == :store {
-      @unit.add_store(slot)
+      @unit.add_store(slot, pc)
       if not has(@left.missing, slot) { @unit.set_store_value(slot, @left.values[slot]) }
     }
   }
@@ -190,11 +191,12 @@ fn Pipeline.finish(edit self, slot: Slot) {
 
     // A load comes due twice: with its address, and then with its value.
     :load if not @unit.has_read(slot) => {
-      @unit.set_load_address(@window, slot, instruction.span(right))
+      @unit.set_load_address(@window, slot, instruction.span(right), @cycle)
       return
     }
     :load => @publish(slot, @entries[slot].value)
-    :store => if @unit.set_store_address(@window, slot, instruction.span(right)) is some(load) {
+    :store => if @unit.set_store_address(@window, slot, instruction.span(right), @cycle)
+        is some(load) {
       @redo(load, slot)
     }
     :branch => @resolve_branch(slot, instruction.is_taken(left, right))
@@ -251,7 +253,7 @@ fn Pipeline.retire(edit self) {
     if not has(@finished, slot) or @retired == @limit { return }
     Entry { pc, instruction, value, is_taken } = @entries[slot]
     match instruction.opcode.form {
-      :load => @unit.retire_load(slot)
+      :load => @unit.retire_load(slot, wait => @tally.add_wait(wait))
       :store => @unit.commit_store(slot, edit @state.memory)
       :branch => @branches.train(pc, is_taken)
       :move | :arithmetic | :jump | :halt => {}

@@ -2,7 +2,7 @@ import ./assembler { assemble }
 import ./helpers { crowded_program, valid_program }
 import ./in_order
 import ./isa { Opcode }
-import ./tally { Cost }
+import ./tally { Cost, PairCosts }
 
 fn finished(source: Str, policy: Policy, design: Design = Design {}) -> (Int, Tally) {
   program = assemble(source)
@@ -87,6 +87,30 @@ test "a load waits for the value of a store that it's known to need" {
 test "a load that passes an unrelated store saves time" {
   source = "{slow_store}ld1 r3, [20]\ndiv r3, r3, 1"
   expect finished(source, :wait).0 == 47 and finished(source, :never_wait).0 == 27
+}
+
+fn costs_of(source: Str, policy: Policy) -> List<(Int, Int, PairCosts)> {
+  tally_of(source, policy).pairs.map((pair, costs) => (pair.load, pair.store, costs))
+}
+
+fn needed(cycle_count: Size) -> PairCosts {
+  PairCosts { needed_waits: Cost { times: 1, total: cycle_count } }
+}
+
+fn needless(cycle_count: Size) -> PairCosts {
+  PairCosts { needless_waits: Cost { times: 1, total: cycle_count } }
+}
+
+test "a wait is needed only if the store gives the load a byte" {
+  expect costs_of("{slow_store}ld1 r3, [11]", :wait) == [(3, 2, needed(20))]
+  expect costs_of("{slow_store}ld1 r3, [12]", :wait) == [(3, 2, needless(20))]
+  expect costs_of("{slow_store}st1 [11], r0\nld1 r3, [11]", :wait) == [(4, 2, needless(19))]
+}
+
+test "a wait that outlasts its reason is split between two stores" {
+  source = "{slow_store}mul r4, r1, 1\nst1 [r4+20], r2\n"
+  expect costs_of("{source}ld1 r3, [8]", :wait) == [(5, 2, needed(19)), (5, 4, needless(4))]
+  expect costs_of("{source}ld1 r3, [20]", :wait) == [(5, 4, needed(23))]
 }
 
 test "crowded loads and stores give the in-order result" (seed: u64, design: Design) {

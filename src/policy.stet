@@ -5,3 +5,8 @@ pub type Policy = wait | never_wait
 
 // A load and a store of the program, by their positions.
 pub data Pair { load: Pc, store: Pc }
+
+// A stretch of cycles for which a load was held back, and the store that it's blamed on. It's
+// needed if the load would have collided by reading in any of those cycles, and needless if in
+// none.
+pub data Wait { pair: Pair, cycles: Size, is_needed: Bool }

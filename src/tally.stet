@@ -1,5 +1,5 @@
 // What a run cost, and which instructions were responsible.
-import ./policy { Pair }
+import ./policy { Pair, Wait }
 
 // How often something happened, and how many cycles or instructions that came to.
 pub data Cost { times: Size = 0, total: Size = 0 }
@@ -10,7 +10,9 @@ pub fn Cost.add(edit self, amount: Size) {
 }
 
 pub data PairCosts {
-  collisions: Cost = Cost {},  // in instructions canceled
+  collisions: Cost = Cost {},      // in instructions canceled
+  needed_waits: Cost = Cost {},    // in cycles
+  needless_waits: Cost = Cost {},  // in cycles
 }
 
 pub data Tally {
@@ -21,4 +23,13 @@ pub data Tally {
 
 pub fn Tally.add_collision(edit self, pair: Pair, canceled: Size) {
   @pairs.get_or_insert(pair, PairCosts {}).collisions.add(canceled)
+}
+
+pub fn Tally.add_wait(edit self, wait: Wait) {
+  edit costs = @pairs.get_or_insert(wait.pair, PairCosts {})
+  if wait.is_needed {
+    costs.needed_waits.add(wait.cycles)
+  } else {
+    costs.needless_waits.add(wait.cycles)
+  }
 }
