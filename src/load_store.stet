@@ -1,9 +1,10 @@
 // The loads and stores that are in flight. It decides when a load may read, and what it gets.
 import ./forwarding { Accesses, overlap }
 import ./isa { Pc }
+import ./learned_pairs { LearnedPairs }
 import ./memory { Memory, Span }
 import ./policy { Pair, Policy, Wait }
-import ./window { Slot, Slots, Window, each_slot, has, only, slot_count }
+import ./window { Slot, Slots, Window, each_slot, has, only, slot_count, slots_where }
 
 // How long a load was held for unknown addresses. It needed the wait until the last store that
 // gives it bytes was known, and not after that.
@@ -15,8 +16,22 @@ type Hold {
   last_blocker: Pc = 0,
 }
 
+// A load has two waits if it was still held after its last supplier was known.
+inline fn Hold.each_wait(self, load: Pc, visit: fn(Wait)) {
+  if @needed_until > @since {
+    pair = Pair { load, store: @last_supplier }
+    visit(Wait { pair, cycles: @needed_until - @since, is_needed: true })
+  }
+
+  if @until > @needed_until {
+    pair = Pair { load, store: @last_blocker }
+    visit(Wait { pair, cycles: @until - @needed_until, is_needed: false })
+  }
+}
+
 pub type LoadStoreUnit {
   policy: Policy,
+  learned: LearnedPairs,
   accesses: Accesses = Accesses.new(),
   pcs: [Pc; slot_count] = [0; slot_count],
 
@@ -35,7 +50,9 @@ pub type LoadStoreUnit {
   holds: [Hold; slot_count] = [Hold {}; slot_count],
 }
 
-pub fn LoadStoreUnit.new(policy: Policy) -> LoadStoreUnit { LoadStoreUnit { policy } }
+pub fn LoadStoreUnit.new(policy: Policy, take learned: LearnedPairs) -> LoadStoreUnit {
+  LoadStoreUnit { policy, learned }
+}
 
 pub fn LoadStoreUnit.stores(self) -> Slots { @unknown_stores | @known_stores }
 
@@ -87,25 +104,25 @@ pub fn LoadStoreUnit.set_store_address(
   })
 
   too_early = supplied & @read_loads
-  if too_early == 0 { none } else { window.oldest(too_early) }
+  if too_early == 0 { return none }
+  load = window.oldest(too_early)
+  if @policy == :learn {
+    @learned.note_collision(Pair { load: @pcs[load], store: @pcs[store] })
+  }
+
+  load
 }
 
 // Returns the loads that the store gives a byte to. Overlapping isn't enough, since the stores
 // between the two may cover all of the bytes that they share.
 fn LoadStoreUnit.supplied_by(self, window: Window, store: Slot, loads: Slots) -> Slots {
-  var supplied = u64(0)
-  each_slot(loads, load => {
+  slots_where(loads, load => {
     span = @accesses.spans[load]
     shared_lanes = overlap(@accesses.spans[store], span)
-    if shared_lanes != 0 {
-      between = @known_stores & window.newer_than(store) & window.older_than(load)
-      if shared_lanes & ~@accesses.forward(window, between, span).lanes != 0 {
-        supplied |= only(load)
-      }
-    }
+    if shared_lanes == 0 { return false }
+    between = @known_stores & window.newer_than(store) & window.older_than(load)
+    shared_lanes & ~@accesses.forward(window, between, span).lanes != 0
   })
-
-  supplied
 }
 
 pub fn LoadStoreUnit.set_load_address(
@@ -117,12 +134,18 @@ pub fn LoadStoreUnit.set_load_address(
 ) {
   @accesses.spans[load] = span
   @holds[load] = Hold { since: cycle, needed_until: cycle, until: cycle }
-  @blockers[load] = match @policy {
-    :wait => @unknown_stores & window.older_than(load)
-    :never_wait => 0
-  }
-
+  @blockers[load] = @stores_to_wait_for(@pcs[load], @unknown_stores & window.older_than(load))
   if @blockers[load] == 0 { @ready_loads |= only(load) } else { @held_loads |= only(load) }
+}
+
+// This is all that the policies disagree about.
+fn LoadStoreUnit.stores_to_wait_for(self, load: Pc, unknown: Slots) -> Slots {
+  match @policy {
+    :wait => unknown
+    :never_wait => 0
+    :learn if not @learned.has_any(load) => 0
+    :learn => slots_where(unknown, store => @learned.has(Pair { load, store: @pcs[store] }))
+  }
 }
 
 fn LoadStoreUnit.retry(edit self, loads: Slots) {
@@ -149,19 +172,14 @@ pub inline fn LoadStoreUnit.read_ready_loads(
   })
 }
 
-// Passes on the load's waits. It has two if it was still held after its last supplier was known.
+// Learns from the load's waits, and passes them on.
 pub inline fn LoadStoreUnit.retire_load(edit self, load: Slot, on_wait: fn(Wait)) {
   @read_loads &= ~only(load)
   hold = @holds[load]
-  if hold.needed_until > hold.since {
-    pair = Pair { load: @pcs[load], store: hold.last_supplier }
-    on_wait(Wait { pair, cycles: hold.needed_until - hold.since, is_needed: true })
-  }
-
-  if hold.until > hold.needed_until {
-    pair = Pair { load: @pcs[load], store: hold.last_blocker }
-    on_wait(Wait { pair, cycles: hold.until - hold.needed_until, is_needed: false })
-  }
+  hold.each_wait(@pcs[load], wait => {
+    @learned.note_wait(wait)
+    on_wait(wait)
+  })
 }
 
 pub fn LoadStoreUnit.commit_store(edit self, store: Slot, edit memory: Memory) {

@@ -5,6 +5,7 @@
 // instruction is just forgetting it. Values really flow between instructions, even on a wrong path.
 import ./branch_predictor { BranchPredictor }
 import ./isa { Instruction, Pc, Program, Register, State, register_count }
+import ./learned_pairs { LearnedPairs, Patience }
 import ./load_store { LoadStoreUnit }
 import ./policy { Pair, Policy }
 import ./tally { Tally }
@@ -20,9 +21,10 @@ pub type Capacity = Int where 1 <= it <= slot_count
 pub type Penalty = Int where 0 <= it <= 1000
 
 pub data Design {
-  window: Capacity = 64,  // instructions in flight
-  width: Capacity = 4,    // instructions that are fetched, that start and that retire in a cycle
-  penalty: Penalty = 8,   // cycles in which nothing is fetched after a cancellation
+  window: Capacity = 64,    // instructions in flight
+  width: Capacity = 4,      // instructions that are fetched, that start and that retire in a cycle
+  penalty: Penalty = 8,     // cycles in which nothing is fetched after a cancellation
+  patience: Patience = 16,  // needless waits in a row after which a learned pair is forgotten
 }
 
 type Entry {
@@ -76,7 +78,7 @@ pub fn Pipeline.new(
     limit,
     state: program.initial_state(),
     branches: BranchPredictor.new(program.code),
-    unit: LoadStoreUnit.new(policy),
+    unit: LoadStoreUnit.new(policy, LearnedPairs.new(program.code.size, design.patience)),
   }
 }
 

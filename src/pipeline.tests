@@ -113,6 +113,34 @@ test "a wait that outlasts its reason is split between two stores" {
   expect costs_of("{source}ld1 r3, [20]", :wait) == [(5, 4, needed(23))]
 }
 
+// Each of 100 rounds has a slow store (instruction 3), a load that's never near it, and a load that
+// collides with it in the first `colliding` rounds.
+fn rounds(colliding: Int) -> Text {
+  """
+           set r9, 100
+    round: div r1, r8, {colliding}
+           shl r2, r1, 4
+           st1 [r2+8], r8
+           ld1 r3, [0]
+           ld1 r4, [8]
+           add r8, r8, 1
+           bne r8, r9, round
+    """
+}
+
+test "learning collides once, and holds back only the load that did" {
+  [(5, 3, costs)] = costs_of(rounds(100), :learn) else panic("expected one pair")
+  expect costs.collisions.times == 1 and costs.needless_waits.times == 0
+  expect finished(rounds(100), :learn).0 < finished(rounds(100), :never_wait).0
+}
+
+test "learning gives up on a pair that has stopped colliding" {
+  // This window never holds two rounds, so each wait is for the same round's store.
+  tally = tally_of(rounds(1), :learn, Design { window: 7, patience: 5 })
+  expect tally.pairs.values().map(costs => (costs.collisions.times, costs.needless_waits.times))
+    == [(1, 5)]
+}
+
 test "crowded loads and stores give the in-order result" (seed: u64, design: Design) {
   expect_in_order_result(crowded_program(seed), design, 300)
   expect_in_order_result(crowded_program(seed), Design {}, 300)

@@ -1,7 +1,10 @@
 // How boldly a load passes earlier stores whose addresses aren't known yet.
 import ./isa { Pc }
 
-pub type Policy = wait | never_wait
+pub type Policy =
+  | wait        // until every earlier store's address is known
+  | never_wait  // read at once, and be redone if that turns out wrong
+  | learn       // wait only for the stores that this load has collided with
 
 // A load and a store of the program, by their positions.
 pub data Pair { load: Pc, store: Pc }

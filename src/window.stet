@@ -26,6 +26,12 @@ pub inline fn each_slot(slots: Slots, visit: fn(Slot)) {
   }
 }
 
+pub inline fn slots_where(slots: Slots, keep: fn(Slot) -> Bool) -> Slots {
+  var kept = u64(0)
+  each_slot(slots, slot => if keep(slot) { kept |= only(slot) })
+  kept
+}
+
 // The oldest instruction is in the slot `head`, and the others follow it around the ring.
 pub data Window { head: Slot = 0, size: Occupancy = 0 }
 type Occupancy = Int where 0 <= it <= slot_count
