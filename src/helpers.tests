@@ -29,10 +29,10 @@ pub fn crowded_program(seed: u64) -> Program {
   spread = 1 << rng.between(1, 5)
   for pc in 0..size {
     (a, b, c) = (rng.below(5), rng.below(5), rng.below(5))  // These registers hold any value.
-    pointer = rng.between(5, 8)                             // These hold small ones.
+    pointer = rng.between(5, 7)                             // These hold small ones.
     address = "[r{if rng.chance(0.4) { 0 } else { pointer }}-{rng.below(8)}]"
     target = if rng.chance(0.9) { min(pc + rng.between(1, 5), size) } else { rng.below(size) }
-    lines.push(match rng.below(14) {
+    lines.push(match rng.below(16) {
       0..=3 => "ld{1 << rng.below(4)} r{a}, {address}"
       4..=7 => "st{1 << rng.below(4)} {address}, r{a}"
       8 => "rem r{pointer}, r{a}, {spread}"
@@ -40,10 +40,13 @@ pub fn crowded_program(seed: u64) -> Program {
       10 => "{["mul", "div"][rng.below(2)]} r{a}, r{b}, r{c}+{rng.below(1 << 30)}"
       11 | 12 =>
         "{["add", "sub", "xor", "shr"][rng.below(4)]} r{a}, r{b}, r{c}+{rng.below(1 << 30)}"
+      13 | 14 => "rem r{pointer}, r9, {spread + 1}"
       else => "{["beq", "bne", "blt", "bge"][rng.below(4)]} r{a}, r{b}, {target}"
     })
   }
 
-  program = assemble("{lines.join("\n")}\njmp 0") catch e { panic("{e}") }
+  // The other registers tend to settle, so r9 gets a new random number in each round.
+  lines.append(["mul r8, r8, 1103515245", "add r8, r8, 12345", "shr r9, r8, 16", "jmp 0"])
+  program = assemble(lines.join("\n")) catch e { panic("{e}") }
   Program { ..program, data: rng.bytes(48) }
 }

@@ -2,6 +2,7 @@ import ./assembler { assemble }
 import ./helpers { crowded_program, valid_program }
 import ./in_order
 import ./isa { Opcode }
+import ./plain_pipeline { run_model }
 import ./tally { Cost, PairCosts }
 
 fn finished(source: Str, policy: Policy, design: Design = Design {}) -> (Int, Tally) {
@@ -153,4 +154,48 @@ test "any program gives the in-order result" (
   limit: u8,
 ) {
   expect_in_order_result(valid_program(drafts, data), design, limit)
+}
+
+fn expect_models_costs(program: Program, design: Design, limit: Size) {
+  for policy in Policy.all {
+    var pipeline = Pipeline.new(program, policy, design, limit)
+    pipeline.run()
+    model = run_model(program, policy, design, limit)
+    expect (pipeline.cycle, pipeline.tally) == (model.cycle, model.tally)
+  }
+}
+
+type Small = Int where 1 <= it <= 6
+
+test "the timing and the blame match the plain model's" (
+  seed: u64,
+  window: Capacity,
+  width: Small,
+  penalty: Small,
+  patience: Small,
+) {
+  set_time_limit(120s)
+  expect_models_costs(
+    crowded_program(seed),
+    Design { window, width, penalty: penalty - 1, patience },
+    150,
+  )
+}
+
+test "they match in longer runs with a full window, which have every kind of cost" {
+  set_time_limit(120s)
+  var costs = List<PairCosts>()
+  for seed in 0..300 {
+    program = crowded_program(u64(seed))
+    design = Design { patience: 2 }
+    expect_models_costs(program, design, 500)
+
+    var pipeline = Pipeline.new(program, :learn, design, 500)
+    pipeline.run()
+    costs.append(pipeline.tally.pairs.values())
+  }
+
+  expect costs.sum(each => each.collisions.times) > 200
+  expect costs.sum(each => each.needed_waits.times) > 200
+  expect costs.sum(each => each.needless_waits.times) > 200
 }
