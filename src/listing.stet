@@ -7,11 +7,15 @@ const bytes_per_line = 16
 pub fn listing(program: Program) -> Text {
   var text = ""
   for pc, instruction in program.code { text.add("{assembly(instruction).pad_end(28)} ; {pc}\n") }
+  text + data_lines(program.data)
+}
 
-  for start in 0..program.data.size by bytes_per_line {
-    row = program.data[start..].first_items(bytes_per_line)
-    is_last = start + row.size == program.data.size
-    if is_last or row.any(byte => byte != 0) {
+// Rows of zeros are left out, apart from the last, which gives the size.
+pub fn data_lines(data: [u8]) -> Text {
+  var text = ""
+  for start in 0..data.size by bytes_per_line {
+    row = data[start..].first_items(bytes_per_line)
+    if start + row.size == data.size or row.any(byte => byte != 0) {
       text.add(".data 0x{start.hex(4)} {row.map(byte => "0x{byte.hex(2)}").join(" ")}\n")
     }
   }
@@ -21,14 +25,7 @@ pub fn listing(program: Program) -> Text {
 
 pub fn assembly(instruction: Instruction) -> Text {
   Instruction { opcode, destination, left, right, constant } = instruction
-  operand = if right == 0 {
-    "{constant}"
-  } else if constant == 0 {
-    "r{right}"
-  } else {
-    "r{right}{if constant > 0 { "+" } else { "" }}{constant}"
-  }
-
+  operand = operand_text(instruction)
   opcode.mnemonic + match opcode.form {
     :move => " r{destination}, {operand}"
     :arithmetic => " r{destination}, r{left}, {operand}"
@@ -38,4 +35,16 @@ pub fn assembly(instruction: Instruction) -> Text {
     :jump => " {constant}"
     :halt => ""
   }
+}
+
+fn operand_text(instruction: Instruction) -> Text {
+  Instruction { opcode, right, constant, .. } = instruction
+  magnitude = Int(constant).abs()
+  is_address = opcode.form is :load | :store
+  digits = if is_address and magnitude > 9 { "0x{magnitude.hex(1)}" } else { "{magnitude}" }
+  if right == 0 {
+    return if constant < 0 { "-{digits}" } else { digits }
+  }
+
+  if constant == 0 { "r{right}" } else { "r{right}{if constant < 0 { "-" } else { "+" }}{digits}" }
 }

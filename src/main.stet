@@ -6,20 +6,38 @@ import io
 import system
 import ./assembler
 import ./bytecode
+import ./comparison
 import ./isa { Program }
+import ./learned_pairs { Patience }
 import ./listing
+import ./pipeline { Capacity, Design, Penalty }
+import ./report
 
 // Emulates a processor whose loads may overtake earlier stores.
 // A PROGRAM is a file of bytecode or assembly text, or - for standard input.
 type Command =
+  | run(program: cli.FileOrDash, RunOptions)            // compare the three policies
   | assemble(program: cli.FileOrDash, AssembleOptions)  // write a program as bytecode
   | list(program: cli.FileOrDash)                       // print a program as assembly text
+
+const usual = Design {}
+
+data RunOptions {
+  window: Capacity = usual.window,      // instructions in flight
+  width: Capacity = usual.width,        // instructions fetched, started and retired per cycle
+  penalty: Penalty = usual.penalty,     // cycles until fetching resumes after a cancellation
+  patience: Patience = usual.patience,  // needless waits in a row until a pair is forgotten
+  limit: Size?,                         // stop after N instructions
+  top: Size = 5,                        // pairs to list in each table
+  memory: Bool,                         // print the final memory too
+}
 
 data AssembleOptions {
   out: cli.File,  // where to write it
 }
 
 Command is cli.Cli
+RunOptions is cli.Cli
 AssembleOptions is cli.Cli { out as "-o --out" }
 
 // The ways that a command can fail. Each one holds the message for the user.
@@ -39,6 +57,13 @@ fn print(text: Str) {
   io.with_stdout(add => add(text)) catch e { fail Failure.output_lost("{e}") }
 }
 
+fn print_comparison(program: Program, options: RunOptions) {
+  RunOptions { window, width, penalty, patience, .. } = options
+  runs = comparison.compare(program, Design { window, width, penalty, patience }, options.limit)
+  print(report.report(program.code, runs, options.top))
+  if options.memory { print(report.memory_dump(runs[0].state.memory)) }
+}
+
 fn save_bytecode(file: cli.FileOrDash, out: cli.File) {
   bytes = bytecode.encode(read_program(file))
   {
@@ -54,6 +79,7 @@ fn save_bytecode(file: cli.FileOrDash, out: cli.File) {
 
 fn perform(command: Command) {
   match command {
+    :run(file, options) => print_comparison(read_program(file), options)
     :assemble(file, options) => save_bytecode(file, options.out)
     :list(file) => print(listing.listing(read_program(file)))
   }

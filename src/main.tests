@@ -1,6 +1,8 @@
 // These tests run the real main on a simulated machine.
 import server/scenarios { CommandResult, read_file, run_command, write_file }
 
+const mailbox: [u8] = embed "../examples/mailbox.s"
+
 fn with_tool(scene: fn()) {
   scenarios.run(main, autostart: false, files: [("one.s", "set r1, 1\n")], scene)
 }
@@ -36,5 +38,87 @@ test "assembling never overwrites the source, and says when it can't save" with 
     expect run_command("assemble one.s -o ./one.s") == refusal("--out would overwrite the program")
     expect read_file("one.s") == "set r1, 1\n"
     expect run_command("assemble one.s -o nowhere/one.bin").exit_code == 3
+  })
+}
+
+// The load at 3 is beside the slow store at 2, and the load at 4 is inside it.
+const two_loads = "set r2, -1\ndiv r1, r0, 1\nst4 [r1+8], r2\nld1 r3, [12]\nld2 r4, [11]\n"
+
+test "the report shows what each policy cost, and who is responsible" with scenarios {
+  with_tool(() => {
+    expect run_command("run - --memory", input: two_loads) == CommandResult {
+      stdout: """
+                                 wait  never-wait  learn
+        cycles                     27          37     37
+        instructions per cycle   0.19        0.14   0.14
+        needed waits                1           0      0
+          cycles held              19           0      0
+        needless waits              1           0      0
+          cycles held              20           0      0
+        collisions                  0           1      1
+          instructions canceled     0           1      1
+        mispredicted branches       0           0      0
+          instructions canceled     0           0      0
+        canceled stores             0           0      0
+
+        wait: needless waits
+        times  cycles held  load              store
+            1           20  3: ld1 r3, [0xc]  2: st4 [r1+8], r2
+
+        never-wait: collisions
+        times  instructions canceled  load              store
+            1                      1  4: ld2 r4, [0xb]  2: st4 [r1+8], r2
+
+        learn: collisions
+        times  instructions canceled  load              store
+            1                      1  4: ld2 r4, [0xb]  2: st4 [r1+8], r2
+
+        The program ended after 5 instructions.
+        All three policies left the same registers and memory.
+        r2  0xffffffffffffffff   -1
+        r4  0x00000000000000ff  255
+        .data 0x0000 0x00 0x00 0x00 0x00 0x00 0x00 0x00 0x00 0xff 0xff 0xff 0xff
+
+        """,
+    }
+  })
+}
+
+test "the costliest pairs are listed first, and the rest are counted" with scenarios {
+  with_tool(() => {
+    source = "div r1, r0, 1\nst1 [r1], r0\nmul r2, r0, 1\nld1 r3, [r2+1]\nld1 r4, [2]"
+    expect run_command("run - --top 1", input: source).stdout
+      .contains("4: ld1 r4, [2]  1: st1 [r1], r0\nand 1 more pair\n")
+    expect not run_command("run - --top 0", input: source).stdout.contains("wait:")
+  })
+}
+
+// Returns the three numbers in the report's row of cycles.
+fn cycles_with(options: Str) -> List<Int> {
+  row = run_command("run mailbox.s --limit 500 {options}").stdout.lines()[1].replace(",", "")
+  row.words().filter_map(word => word.to_int())
+}
+
+test "learning beats both of the others on the mailbox, and the options change the machine"
+    with scenarios {
+  with_tool(() => {
+    write_file("mailbox.s", mailbox)
+    usual_cycles = cycles_with("")
+    expect usual_cycles[2] < min(usual_cycles[0], usual_cycles[1])
+    expect cycles_with("--penalty 30")[1] > usual_cycles[1]
+    expect cycles_with("--width 1")[2] >= 500
+    expect cycles_with("--window 1")
+      .all(count => count == cycles_with("--window 1")[0] and count > 1500)
+  })
+}
+
+test "a program may be empty or endless, but the machine has to be possible" with scenarios {
+  with_tool(() => {
+    expect run_command("run -", input: "").stdout.contains("ended after 0 instructions.")
+    expect run_command("run - --limit 1", input: "jmp 0").stdout
+      .contains("The limit stopped the program after 1 instruction.")
+    for option in ["--window 0", "--window 65", "--width 0", "--patience 0", "--limit -1"] {
+      expect run_command("run one.s {option}").exit_code == 2
+    }
   })
 }

@@ -82,9 +82,9 @@ pub fn Pipeline.new(
   }
 }
 
-pub fn Pipeline.is_done(self) -> Bool {
-  (@window.size == 0 and @fetch_pc == @code.size) or @retired == @limit
-}
+pub fn Pipeline.has_ended(self) -> Bool { @window.size == 0 and @fetch_pc == @code.size }
+
+pub fn Pipeline.is_done(self) -> Bool { @has_ended() or @retired == @limit }
 
 pub fn Pipeline.run(edit self) {
   while not @is_done() { @step() }

@@ -1,10 +1,11 @@
 // How boldly a load passes earlier stores whose addresses aren't known yet.
 import ./isa { Pc }
 
-pub type Policy =
-  | wait        // until every earlier store's address is known
-  | never_wait  // read at once, and be redone if that turns out wrong
-  | learn       // wait only for the stores that this load has collided with
+pub table Policy | label: Str {
+  wait           | "wait"        // until every earlier store's address is known
+  never_wait     | "never-wait"  // read at once, and be redone if that turns out wrong
+  learn          | "learn"       // wait only for the stores that this load has collided with
+}
 
 // A load and a store of the program, by their positions.
 pub data Pair { load: Pc, store: Pc }
