@@ -3,7 +3,7 @@
 import ./memory { Span }
 import ./window { Slots, Window, only, slot_count }
 
-// What each slot's load or store touches, and what each store will write.
+// What each slot's load or store touches, and the value that it has read or will write.
 pub data Accesses { spans: [Span; slot_count], values: [u64; slot_count] }
 
 pub fn Accesses.new() -> Accesses {

@@ -1,5 +1,5 @@
 // The loads and stores that are in flight. It decides when a load may read, and what it gets.
-import ./forwarding { Accesses, overlap }
+import ./forwarding { Accesses, Forwarded, overlap }
 import ./isa { Pc }
 import ./learned_pairs { LearnedPairs }
 import ./memory { Memory, Span }
@@ -32,7 +32,7 @@ inline fn Hold.each_wait(self, load: Pc, visit: fn(Wait)) {
 pub type LoadStoreUnit {
   policy: Policy,
   learned: LearnedPairs,
-  accesses: Accesses = Accesses.new(),
+  pub readonly accesses: Accesses = Accesses.new(),
   pcs: [Pc; slot_count] = [0; slot_count],
 
   // The stores, by whether their address is known yet. Either kind may still lack its value.
@@ -153,23 +153,40 @@ fn LoadStoreUnit.retry(edit self, loads: Slots) {
   @starved_loads &= ~loads
 }
 
-// Lets every load that can read do so, and passes on the value that each one gets.
-pub inline fn LoadStoreUnit.read_ready_loads(
-  edit self,
-  window: Window,
-  memory: Memory,
-  deliver: fn(Slot, u64),
-) {
-  each_slot(replace(edit @ready_loads, 0), load => {
+// Lets every load that can read do so, and returns those that did.
+pub fn LoadStoreUnit.read_ready_loads(edit self, window: Window, memory: Memory) -> Slots {
+  loads = replace(edit @ready_loads, 0)
+  each_slot(loads, load => {
     span = @accesses.spans[load]
-    found = @accesses.forward(window, @known_stores & window.older_than(load), span)
+    found = @forward_to(window, load, span)
     if found.suppliers & ~@stores_with_value != 0 {
       @starved_loads |= only(load)
     } else {
+      @accesses.values[load] = found.over(memory.read(span))
       @read_loads |= only(load)
-      deliver(load, found.over(memory.read(span)))
     }
   })
+
+  loads & @read_loads
+}
+
+inline fn LoadStoreUnit.forward_to(self, window: Window, load: Slot, span: Span) -> Forwarded {
+  @accesses.forward(window, @known_stores & window.older_than(load), span)
+}
+
+// Returns the store that each byte of the load would come from now, or none for memory.
+pub fn LoadStoreUnit.supplier_of_each_byte(self, window: Window, load: Slot) -> List<Slot?> {
+  span = @accesses.spans[load]
+  List.filled_by(span.size, i => {
+    found = @forward_to(window, load, Span { address: span.address_of(i), size: 1 })
+    if found.suppliers == 0 { none } else { window.newest(found.suppliers) }
+  })
+}
+
+pub fn LoadStoreUnit.waits_of(self, load: Slot) -> List<Wait> {
+  var waits = List<Wait>()
+  @holds[load].each_wait(@pcs[load], wait => waits.push(wait))
+  waits
 }
 
 // Learns from the load's waits, and passes them on.

@@ -10,26 +10,38 @@ import ./comparison
 import ./isa { Program }
 import ./learned_pairs { Patience }
 import ./listing
-import ./pipeline { Capacity, Design, Penalty }
+import ./pipeline { Capacity, Design, Penalty, Pipeline }
+import ./policy { Policy }
 import ./report
+import ./trace
 
 // Emulates a processor whose loads may overtake earlier stores.
 // A PROGRAM is a file of bytecode or assembly text, or - for standard input.
 type Command =
-  | run(program: cli.FileOrDash, RunOptions)            // compare the three policies
+  | run(program: cli.FileOrDash, RunOptions)  // compare the three policies
+  | trace(program: cli.FileOrDash, TraceOptions)  // follow one policy, an instruction at a time
   | assemble(program: cli.FileOrDash, AssembleOptions)  // write a program as bytecode
-  | list(program: cli.FileOrDash)                       // print a program as assembly text
+  | list(program: cli.FileOrDash)  // print a program as assembly text
 
 const usual = Design {}
 
-data RunOptions {
+data MachineOptions {
   window: Capacity = usual.window,      // instructions in flight
   width: Capacity = usual.width,        // instructions fetched, started and retired per cycle
   penalty: Penalty = usual.penalty,     // cycles until fetching resumes after a cancellation
   patience: Patience = usual.patience,  // needless waits in a row until a pair is forgotten
   limit: Size?,                         // stop after N instructions
-  top: Size = 5,                        // pairs to list in each table
-  memory: Bool,                         // print the final memory too
+}
+
+data RunOptions {
+  machine: MachineOptions,
+  top: Size = 5,  // pairs to list in each table
+  memory: Bool,   // print the final memory too
+}
+
+data TraceOptions {
+  machine: MachineOptions,
+  policy: Policy = :learn,  // when loads wait
 }
 
 data AssembleOptions {
@@ -37,8 +49,14 @@ data AssembleOptions {
 }
 
 Command is cli.Cli
+MachineOptions is cli.Cli
 RunOptions is cli.Cli
+TraceOptions is cli.Cli { policy as "--policy" }
 AssembleOptions is cli.Cli { out as "-o --out" }
+
+fn MachineOptions.design(self) -> Design {
+  Design { window: @window, width: @width, penalty: @penalty, patience: @patience }
+}
 
 // The ways that a command can fail. Each one holds the message for the user.
 type Failure = bad_input(Text) | output_lost(Text)
@@ -58,10 +76,20 @@ fn print(text: Str) {
 }
 
 fn print_comparison(program: Program, options: RunOptions) {
-  RunOptions { window, width, penalty, patience, .. } = options
-  runs = comparison.compare(program, Design { window, width, penalty, patience }, options.limit)
+  runs = comparison.compare(program, options.machine.design(), options.machine.limit)
   print(report.report(program.code, runs, options.top))
   if options.memory { print(report.memory_dump(runs[0].state.memory)) }
+}
+
+fn print_trace(program: Program, options: TraceOptions) {
+  var pipeline =
+    Pipeline.new(program, options.policy, options.machine.design(), options.machine.limit)
+  io.with_stdout(add => {
+    add(trace.heading)
+    pipeline.run_with_trace(event => add(trace.line(program.code, event)))
+  }) catch e {
+    fail Failure.output_lost("{e}")
+  }
 }
 
 fn save_bytecode(file: cli.FileOrDash, out: cli.File) {
@@ -80,6 +108,7 @@ fn save_bytecode(file: cli.FileOrDash, out: cli.File) {
 fn perform(command: Command) {
   match command {
     :run(file, options) => print_comparison(read_program(file), options)
+    :trace(file, options) => print_trace(read_program(file), options)
     :assemble(file, options) => save_bytecode(file, options.out)
     :list(file) => print(listing.listing(read_program(file)))
   }

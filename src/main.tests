@@ -1,7 +1,8 @@
 // These tests run the real main on a simulated machine.
-import server/scenarios { CommandResult, read_file, run_command, write_file }
+import server/scenarios { CommandResult, read_file, run_command, start_command, write_file }
 
 const mailbox: [u8] = embed "../examples/mailbox.s"
+const patchwork: [u8] = embed "../examples/patchwork.s"
 
 fn with_tool(scene: fn()) {
   scenarios.run(main, autostart: false, files: [("one.s", "set r1, 1\n")], scene)
@@ -120,5 +121,35 @@ test "a program may be empty or endless, but the machine has to be possible" wit
     for option in ["--window 0", "--window 65", "--width 0", "--patience 0", "--limit -1"] {
       expect run_command("run one.s {option}").exit_code == 2
     }
+  })
+}
+
+test "a trace shows where each byte came from, and why work was canceled" with scenarios {
+  with_tool(() => {
+    write_file("patchwork.s", patchwork)
+    waiting = run_command("trace patchwork.s --policy wait").stdout.lines().map(line => "{line}")
+    expect waiting[8]
+      == "    #7        1      26  7: ld8 r5, [0x10]         read 11 11 11 22 22 ee 33 ee"
+        + " at 0x10 from #5 #5 #5 #6 #6 mem #4 mem; held 19 cycles for the store at 4"
+    expect run_command("trace patchwork.s --policy never-wait").stdout.contains(
+      "    #8        2      22  8: st8 [0x20], r5         canceled: #7 collided with #4\n"
+    )
+    expect run_command("trace -", input: "beq r0, r0, 2\nst1 [0], r0") == CommandResult {
+      stdout: """
+        number  fetched   ended  instruction
+            #1        0       2  1: st1 [0], r0            canceled: #0 was mispredicted
+            #0        0       3  0: beq r0, r0, 2
+
+        """,
+    }
+  })
+}
+
+test "a reader that goes away ends an endless trace with 141" with scenarios {
+  with_tool(() => {
+    write_file("endless.s", "jmp 0")
+    process = start_command("trace endless.s")
+    process.close_output()
+    expect process.wait_for_exit(1m) == 141
   })
 }

@@ -4,6 +4,7 @@
 // operands, and retire in order. Only retiring changes the registers or memory, so canceling an
 // instruction is just forgetting it. Values really flow between instructions, even on a wrong path.
 import ./branch_predictor { BranchPredictor }
+import ./events { Cause, Effect, Event, Fate, Number, Origin }
 import ./isa { Instruction, Pc, Program, Register, State, register_count }
 import ./learned_pairs { LearnedPairs, Patience }
 import ./load_store { LoadStoreUnit }
@@ -29,6 +30,7 @@ pub data Design {
 
 type Entry {
   pc: Pc = 0,
+  fetched: Size = 0,
   instruction: Instruction = Instruction { opcode: :halt },
   value: u64 = 0,
   is_taken: Bool = false,  // for a branch, the guess until it has executed
@@ -63,6 +65,11 @@ pub type Pipeline {
   calendar: [Slots; calendar_size] = [u64(0); calendar_size],  // what finishes in each coming cycle
   finished: Slots = 0,
   unit: LoadStoreUnit,
+
+  // These are only kept up during a trace.
+  is_tracing: Bool = false,
+  origins: Map<Slot, List<Origin>> = Map(),
+  events: List<Event> = [],
 }
 
 // With a limit, it stops when that many instructions have retired.
@@ -90,14 +97,20 @@ pub fn Pipeline.run(edit self) {
   while not @is_done() { @step() }
 }
 
-pub fn Pipeline.step(edit self) {
+// Runs it, and passes on each instruction as it retires or is canceled.
+pub fn Pipeline.run_with_trace<E>(edit self, observe: fn(Event) fails E) {
+  @is_tracing = true
+  while not @is_done() {
+    @step()
+    for event in @events { observe(event) }
+    @events.clear()
+  }
+}
+
+fn Pipeline.step(edit self) {
   @retire()
   @finish_due()
-  @unit.read_ready_loads(@window, @state.memory, (load, value) => {
-    @entries[load].value = value
-    @calendar[(@cycle + read_latency) % calendar_size] |= only(load)
-  })
-
+  @read_ready_loads()
   @start_ready()
   if @cycle >= @fetch_resumes { @fetch() }
   @cycle += 1
@@ -110,7 +123,7 @@ fn Pipeline.fetch(edit self) {
     slot = @window.push()
     form = instruction.opcode.form
     is_taken = form == :branch and @branches.expects_taken(pc)
-    @entries[slot] = Entry { pc, instruction, is_taken }
+    @entries[slot] = Entry { pc, fetched: @cycle, instruction, is_taken }
     @fetch_pc = if form == :halt {
       @code.size
     } else if is_taken or form == :jump {
@@ -175,6 +188,12 @@ fn Pipeline.start_ready(edit self) {
   }
 }
 
+fn Pipeline.read_ready_loads(edit self) {
+  loads = @unit.read_ready_loads(@window, @state.memory)
+  @calendar[(@cycle + read_latency) % calendar_size] |= loads
+  if @is_tracing { each_slot(loads, load => @record_origins(load)) }
+}
+
 // The oldest goes first, since it may cancel the others.
 fn Pipeline.finish_due(edit self) {
   today = @cycle % calendar_size
@@ -196,7 +215,7 @@ fn Pipeline.finish(edit self, slot: Slot) {
       @unit.set_load_address(@window, slot, instruction.span(right), @cycle)
       return
     }
-    :load => @publish(slot, @entries[slot].value)
+    :load => @publish(slot, @unit.accesses.values[slot])
     :store => if @unit.set_store_address(@window, slot, instruction.span(right), @cycle)
         is some(load) {
       @redo(load, slot)
@@ -223,7 +242,11 @@ fn Pipeline.resolve_branch(edit self, slot: Slot, is_taken: Bool) {
   Entry { pc, instruction, .. } = @entries[slot]
   kept = @window.age_rank(slot) + 1
   @tally.mispredictions.add(@window.size - kept)
-  @restart(kept, if is_taken { instruction.constant } else { pc + 1 })
+  @restart(
+    kept,
+    if is_taken { instruction.constant } else { pc + 1 },
+    :misprediction(@number_of(slot)),
+  )
 }
 
 // Cancels a load that collided with a store, and everything after it.
@@ -231,11 +254,15 @@ fn Pipeline.redo(edit self, load: Slot, store: Slot) {
   pair = Pair { load: @entries[load].pc, store: @entries[store].pc }
   kept = @window.age_rank(load)
   @tally.add_collision(pair, @window.size - kept)
-  @restart(kept, pair.load)
+  @restart(kept, pair.load, :collision(@number_of(load), @number_of(store)))
 }
 
 // Cancels all but the oldest `kept` instructions, and goes on fetching from pc.
-fn Pipeline.restart(edit self, kept: Size, pc: Pc) {
+fn Pipeline.restart(edit self, kept: Size, pc: Pc, cause: Cause) {
+  if @is_tracing {
+    for rank in kept..@window.size { @record(@window.slot_at(rank), :canceled(cause)) }
+  }
+
   canceled = @window.truncate(kept)
   for edit writers in @writers { writers &= ~canceled }
   for edit due in @calendar { due &= ~canceled }
@@ -253,7 +280,8 @@ fn Pipeline.retire(edit self) {
   for _ in 0..@design.width {
     slot = @window.head
     if not has(@finished, slot) or @retired == @limit { return }
-    Entry { pc, instruction, value, is_taken } = @entries[slot]
+    Entry { pc, instruction, value, is_taken, .. } = @entries[slot]
+    if @is_tracing { @record(slot, :retired(@effect_of(slot))) }
     match instruction.opcode.form {
       :load => @unit.retire_load(slot, wait => @tally.add_wait(wait))
       :store => @unit.commit_store(slot, edit @state.memory)
@@ -266,5 +294,30 @@ fn Pipeline.retire(edit self) {
     @finished &= ~only(slot)
     @window.pop_oldest()
     @retired += 1
+  }
+}
+
+fn Pipeline.number_of(self, slot: Slot) -> Number { @retired + @window.age_rank(slot) }
+
+fn Pipeline.record(edit self, slot: Slot, take fate: Fate) {
+  Entry { pc, fetched, .. } = @entries[slot]
+  @events.push(Event { number: @number_of(slot), pc, fetched, cycle: @cycle, fate })
+}
+
+fn Pipeline.record_origins(edit self, load: Slot) {
+  @origins[load] = @unit.supplier_of_each_byte(@window, load).map(supplier => {
+    if supplier is some(store) { Origin.store(@number_of(store)) } else { Origin.memory }
+  })
+}
+
+fn Pipeline.effect_of(self, slot: Slot) -> Effect {
+  (span, value) = (@unit.accesses.spans[slot], @unit.accesses.values[slot])
+  match @entries[slot].instruction.opcode.form {
+    :load => {
+      origins = @origins.get(slot) else panic("a load reads before it retires")
+      :loaded(span, value, origins, @unit.waits_of(slot))
+    }
+    :store => :stored(span, value)
+    :move | :arithmetic | :branch | :jump | :halt => :other
   }
 }

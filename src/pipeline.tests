@@ -199,3 +199,39 @@ test "they match in longer runs with a full window, which have every kind of cos
   expect costs.sum(each => each.needed_waits.times) > 200
   expect costs.sum(each => each.needless_waits.times) > 200
 }
+
+// This follows the spec's own words, on what the trace says that each load and store did.
+test "each byte comes from the newest earlier store, and only retired stores reach memory" (
+  seed: u64,
+  policy: Policy,
+) {
+  program = crowded_program(seed)
+  var pipeline = Pipeline.new(program, policy, Design {}, 400)
+  var bytes = program.initial_state().memory.bytes, writers = Map<Int, Event>(), count = 0
+  pipeline.run_with_trace(event => {
+    :retired(effect) = event.fate else return
+    expect event.number == count
+    count += 1
+    match effect {
+      :stored(span, value) => for i in 0..span.size {
+        address = (Int(span.address) + i) % 65_536
+        bytes[address] = value.le_bytes()[i]
+        writers[address] = event
+      }
+      :loaded(span, value, origins, _) => for i in 0..span.size {
+        address = (Int(span.address) + i) % 65_536
+        expect value.le_bytes()[i] == bytes[address]
+        writer = writers.get(address)
+        match origins[i] {
+          :store(number) => expect writer?.number == number
+
+          // The store has to have retired by the time that the load read.
+          :memory => expect (writer?.cycle else 0) < event.cycle - read_latency
+        }
+      }
+      :other => {}
+    }
+  })
+
+  expect count == 400 and pipeline.state.memory.bytes == bytes
+}
