@@ -1,12 +1,11 @@
 import ./memory { AccessSize }
-import ./window { Slot }
 
 // Puts the stores in consecutive slots, oldest first, and forwards from all of them.
 fn forward_from(stores: [(Span, u64)], load: Span, head: Slot = 0) -> Forwarded {
   var accesses = Accesses.new(), ring = Window { head }, slots = u64(0)
   for (span, value) in stores {
     slot = ring.push()
-    accesses.spans[slot] = span
+    accesses.place(slot, span)
     accesses.values[slot] = value
     slots |= only(slot)
   }
@@ -62,4 +61,16 @@ test "it agrees with writing the stores a byte at a time" (
 
   placed = stores.map(((address, length, value)) => (at(address, length), value))
   expect forward_from(placed, at(start, size), head) == expected
+}
+
+test "a store that only shares a bucket gives nothing" {
+  expect forward_from([(at(8 + 8 * bucket_count, 8), 1)], at(8, 8)) == Forwarded {}
+}
+
+test "a slot that's used again is only found at its new address" {
+  var accesses = Accesses.new()
+  accesses.place(5, at(100, 8))
+  accesses.place(5, at(108, 8))
+  expect [96, 104, 112, 120].map(address => accesses.near(at(address, 8)))
+    == [0, only(5), only(5), 0]
 }

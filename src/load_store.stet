@@ -79,7 +79,7 @@ pub fn LoadStoreUnit.set_store_address(
   span: Span,
   cycle: Size,
 ) -> Slot? {
-  @accesses.spans[store] = span
+  @accesses.place(store, span)
   @unknown_stores &= ~only(store)
   @known_stores |= only(store)
 
@@ -116,7 +116,7 @@ pub fn LoadStoreUnit.set_store_address(
 // Returns the loads that the store gives a byte to. Overlapping isn't enough, since the stores
 // between the two may cover all of the bytes that they share.
 fn LoadStoreUnit.supplied_by(self, window: Window, store: Slot, loads: Slots) -> Slots {
-  slots_where(loads, load => {
+  slots_where(loads & @accesses.near(@accesses.spans[store]), load => {
     span = @accesses.spans[load]
     shared_lanes = overlap(@accesses.spans[store], span)
     if shared_lanes == 0 { return false }
@@ -132,7 +132,7 @@ pub fn LoadStoreUnit.set_load_address(
   span: Span,
   cycle: Size,
 ) {
-  @accesses.spans[load] = span
+  @accesses.place(load, span)
   @holds[load] = Hold { since: cycle, needed_until: cycle, until: cycle }
   @blockers[load] = @stores_to_wait_for(@pcs[load], @unknown_stores & window.older_than(load))
   if @blockers[load] == 0 { @ready_loads |= only(load) } else { @held_loads |= only(load) }
