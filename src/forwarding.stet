@@ -1,7 +1,7 @@
 // Assembles a load's value from pending stores that overlap it in any way. All eight lanes are
 // handled at once, by masks.
-import ./memory { Address, Span }
-import ./window { Slot, Slots, Window, only, slot_count }
+import ./memory { Address, Memory, Span, lane }
+import ./window { Slot, Slots, Window, has, only, slot_count }
 
 // Memory is divided into blocks of 8 bytes, so an access touches one or two. Far-apart blocks share
 // a bucket.
@@ -19,6 +19,10 @@ pub type Accesses {
   // The slots whose spans touch each bucket, so that a search can skip all of the others.
   buckets: [Slots; bucket_count],
 }
+  claim every slot in 0..slot_count {
+    has(@buckets[first_bucket(@spans[slot])], slot)
+      and has(@buckets[last_bucket(@spans[slot])], slot)
+  }
 
 pub fn Accesses.new() -> Accesses {
   var buckets = [u64(0); bucket_count]
@@ -40,6 +44,12 @@ pub fn Accesses.place(edit self, slot: Slot, span: Span) {
 
 // Returns every slot that shares a byte with the span, and perhaps a few more.
 pub fn Accesses.near(self, span: Span) -> Slots {
+  claim every slot in 0..slot_count {
+    every i in 0..span.size {
+      if @spans[slot].covers(span.address_of(i)) { has(result, slot) }
+    }
+  }
+
   @buckets[first_bucket(span)] | @buckets[last_bucket(span)]
 }
 
@@ -51,31 +61,207 @@ pub data Forwarded {
 }
 
 // Fills in the other bytes from what memory holds.
-pub fn Forwarded.over(self, in_memory: u64) -> u64 { @value | (in_memory & ~@lanes) }
+pub fn Forwarded.over(self, in_memory: u64) -> u64 {
+  claim every i in 0..8 {
+    if lane(@lanes, i) == 0xff { lane(result, i) == lane(@value, i) }
+  } by bits
+
+  claim every i in 0..8 {
+    if lane(@lanes, i) == 0 and lane(@value, i) == 0 { lane(result, i) == lane(in_memory, i) }
+  } by bits
+
+  fill(@value, in_memory, ~@lanes)
+}
 
 // Takes each byte of the load from the newest of these stores that writes it.
 pub inline fn Accesses.forward(self, window: Window, stores: Slots, load: Span) -> Forwarded {
+  claim every i in 0..load.size {
+    every slot in 0..slot_count {
+      if @is_newest_writer(window, stores, slot, load.address_of(i)) {
+        lane(result.lanes, i) == 0xff
+          and has(result.suppliers, slot)
+          and lane(result.value, i) == @byte_written(slot, load.address_of(i))
+      }
+    }
+  }
+
+  claim every i in 0..load.size {
+    if not @is_written(stores, load.address_of(i)) {
+      lane(result.lanes, i) == 0 and lane(result.value, i) == 0
+    }
+  }
+
   var found = Forwarded {}, left = stores & @near(load)
   while left != 0 and found.lanes != load.lanes() {
+    invariant every slot in 0..slot_count {
+      if has(left, slot) { has(stores, slot) }
+    }
+
+    invariant every i in 0..load.size { @is_lane_in_hand(window, stores, left, load, found, i) }
+
     slot = window.newest(left)
+    spec was_left = left
     left &= ~only(slot)
-    lanes = overlap(@spans[slot], load) & ~found.lanes
-    if lanes != 0 {
-      found.suppliers |= only(slot)
-      found.lanes |= lanes
-      found.value |= align(@values[slot], @spans[slot], load) & lanes
+    found = found.with_older(slot, @spans[slot], @values[slot], load)
+    prove every other in 0..slot_count {
+      has(left, other) == (has(was_left, other) and other != slot)
+    }
+
+    prove every other in 0..slot_count {
+      if has(was_left, other) { window.age_rank(other) <= window.age_rank(slot) }
     }
   }
 
   found
 }
 
+// The spec's first rule, for the pending stores that it's given.
+pub proof fn each_byte_has_the_right_source(
+  accesses: Accesses,
+  window: Window,
+  stores: Slots,
+  load: Span,
+  memory: Memory,
+  i: Int,
+) {
+  require 0 <= i < load.size
+
+  spec address = load.address_of(i)
+  spec found = accesses.forward(window, stores, load)
+  spec byte = lane(found.over(memory.read(load)), i)
+  claim every slot in 0..slot_count {
+    if accesses.is_newest_writer(window, stores, slot, address) {
+      byte == accesses.byte_written(slot, address)
+    }
+  }
+
+  claim if not accesses.is_written(stores, address) { byte == memory.bytes[address] }
+}
+
+// Adds what a store gives the load, in the lanes that no newer store has filled.
+inline fn Forwarded.with_older(self, slot: Slot, store: Span, value: u64, load: Span) -> Forwarded {
+  claim every other in 0..slot_count {
+    if has(@suppliers, other) { has(result.suppliers, other) }
+  }
+
+  claim every i in 0..load.size {
+    if lane(@lanes, i) == 0xff or not store.covers(load.address_of(i)) {
+      lane(result.lanes, i) == lane(@lanes, i) and lane(result.value, i) == lane(@value, i)
+    }
+  }
+
+  claim every i in 0..load.size {
+    if lane(@lanes, i) == 0 and lane(@value, i) == 0 and store.covers(load.address_of(i)) {
+      lane(result.lanes, i) == 0xff
+        and has(result.suppliers, slot)
+        and lane(result.value, i) == lane(value, store.offset_of(load.address_of(i)))
+    }
+  }
+
+  lanes = overlap(store, load) & ~@lanes
+  proof lanes_of_difference(overlap(store, load), @lanes)
+  if lanes == 0 { return self }
+  Forwarded {
+    suppliers: @suppliers | only(slot),
+    lanes: @lanes | lanes,
+    value: fill(@value, align(value, store, load), lanes),
+  }
+}
+
+// Fills the empty lanes of a word that the mask selects from another word.
+fn fill(word: u64, from: u64, mask: u64) -> u64 {
+  claim every i in 0..8 {
+    if lane(mask, i) == 0 {
+      lane(result, i) == lane(word, i)
+    } else if lane(mask, i) == 0xff and lane(word, i) == 0 {
+      lane(result, i) == lane(from, i)
+    }
+  } by bits
+
+  word | (from & mask)
+}
+
 // Returns a mask of the load's lanes that the store writes.
-pub fn overlap(store: Span, load: Span) -> u64 { align(store.lanes(), store, load) & load.lanes() }
+pub fn overlap(store: Span, load: Span) -> u64 {
+  claim every i in 0..8 {
+    lane(result, i) == if i < load.size and store.covers(load.address_of(i)) { 0xff } else { 0 }
+  }
+
+  align(store.lanes(), store, load) & load.lanes()
+}
 
 // Moves each of a store's lanes to the load's lane for the same address.
 fn align(word: u64, store: Span, load: Span) -> u64 {
+  claim every i in 0..8 {
+    lane(result, i)
+      == if store.offset_of(load.address_of(i)) < 8 {
+        lane(word, store.offset_of(load.address_of(i)))
+      } else {
+        0
+      }
+  } by bits
+
   ahead = load.offset_of(store.address)
   behind = store.offset_of(load.address)
   if ahead < 8 { word <<% (8 * ahead) } else if behind < 8 { word >> (8 * behind) } else { 0 }
+}
+
+proof fn lanes_of_difference(a: u64, b: u64) {
+  claim every i in 0..8 {
+    if lane(a, i) == 0 or lane(b, i) == 0xff {
+      lane(a & ~b, i) == 0
+    } else if lane(b, i) == 0 {
+      lane(a & ~b, i) == lane(a, i)
+    }
+  } by bits
+}
+
+spec fn Accesses.writes(self, stores: Slots, slot: Slot, address: Address) -> Bool {
+  has(stores, slot) and @spans[slot].covers(address)
+}
+
+spec fn Accesses.is_written(self, stores: Slots, address: Address) -> Bool {
+  any slot in 0..slot_count { @writes(stores, slot, address) }
+}
+
+spec fn Accesses.is_newest_writer(
+  self,
+  window: Window,
+  stores: Slots,
+  slot: Slot,
+  address: Address,
+) -> Bool {
+  @writes(stores, slot, address) and every other in 0..slot_count {
+    if @writes(stores, other, address) { window.age_rank(other) <= window.age_rank(slot) }
+  }
+}
+
+spec fn Accesses.byte_written(self, slot: Slot, address: Address) -> u8 {
+  offset = @spans[slot].offset_of(address)
+  if offset < 8 { lane(@values[slot], offset) } else { 0 }
+}
+
+// A lane is either filled by its newest writer, or empty with all of its writers still to be seen.
+spec fn Accesses.is_lane_in_hand(
+  self,
+  window: Window,
+  stores: Slots,
+  left: Slots,
+  load: Span,
+  found: Forwarded,
+  i: Int,
+) -> Bool {
+  address = load.address_of(i)
+  if not 0 <= i < 8 { return true }
+  if lane(found.lanes, i) == 0xff {
+    @is_written(stores, address) and every slot in 0..slot_count {
+      if @is_newest_writer(window, stores, slot, address) {
+        has(found.suppliers, slot) and lane(found.value, i) == @byte_written(slot, address)
+      }
+    }
+  } else {
+    lane(found.lanes, i) == 0 and lane(found.value, i) == 0 and every slot in 0..slot_count {
+      if @writes(stores, slot, address) { has(left, slot) }
+    }
+  }
 }

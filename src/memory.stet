@@ -20,10 +20,12 @@ pub fn Span.lanes(self) -> u64 {
   u64.max_value() >> (64 - 8 * @size)
 }
 
-pub fn Span.address_of(self, i: Int) -> Address { u16.wrap(Int(@address) + i) }
+pub fn Span.address_of(self, i: Int) -> Address { @address +% u16.wrap(i) }
 
 // Returns how far past the span's start an address is, going around the end of memory if need be.
 pub fn Span.offset_of(self, address: Address) -> Int { Int(address -% @address) }
+
+pub spec fn Span.covers(self, address: Address) -> Bool { @offset_of(address) < @size }
 
 pub fn lane(word: u64, i: Int) -> u8 {
   require 0 <= i < 8
@@ -43,6 +45,10 @@ pub fn Memory.new(contents: [u8]) -> Memory {
 }
 
 pub fn Memory.read(self, span: Span) -> u64 {
+  claim every i in 0..8 {
+    lane(result, i) == if i < span.size { @bytes[span.address_of(i)] } else { 0 }
+  }
+
   if span.address <= memory_size - 8 { return @bytes.load_le64(span.address) & span.lanes() }
 
   var word = u64(0)
@@ -51,6 +57,11 @@ pub fn Memory.read(self, span: Span) -> u64 {
 }
 
 pub fn Memory.write(edit self, span: Span, value: u64) {
+  claim every i in 0..span.size { @bytes[span.address_of(i)] == lane(value, i) }
+  claim every address: Address {
+    span.covers(address) or @bytes[address] == (old @bytes)[address]
+  }
+
   if span.address <= memory_size - 8 {
     kept = @bytes.load_le64(span.address) & ~span.lanes()
     @bytes.store_le64(span.address, kept | (value & span.lanes()))

@@ -109,11 +109,19 @@ pub fn Pipeline.run_with_trace<E>(edit self, observe: fn(Event) fails E) {
 
 fn Pipeline.step(edit self) {
   @retire()
+  @speculate()
+  @cycle += 1
+}
+
+// Does all of a cycle's work on instructions that may yet be canceled.
+fn Pipeline.speculate(edit self) {
+  // None of it reaches the registers or memory.
+  claim identical(@state, old @state)
+
   @finish_due()
   @read_ready_loads()
   @start_ready()
   if @cycle >= @fetch_resumes { @fetch() }
-  @cycle += 1
 }
 
 fn Pipeline.fetch(edit self) {
