@@ -159,7 +159,6 @@ inline fn Forwarded.with_older(self, slot: Slot, store: Span, value: u64, load: 
   }
 
   lanes = overlap(store, load) & ~@lanes
-  proof lanes_of_difference(overlap(store, load), @lanes)
   if lanes == 0 { return self }
   Forwarded {
     suppliers: @suppliers | only(slot),
@@ -204,16 +203,6 @@ fn align(word: u64, store: Span, load: Span) -> u64 {
   ahead = load.offset_of(store.address)
   behind = store.offset_of(load.address)
   if ahead < 8 { word <<% (8 * ahead) } else if behind < 8 { word >> (8 * behind) } else { 0 }
-}
-
-proof fn lanes_of_difference(a: u64, b: u64) {
-  claim every i in 0..8 {
-    if lane(a, i) == 0 or lane(b, i) == 0xff {
-      lane(a & ~b, i) == 0
-    } else if lane(b, i) == 0 {
-      lane(a & ~b, i) == lane(a, i)
-    }
-  } by bits
 }
 
 spec fn Accesses.writes(self, stores: Slots, slot: Slot, address: Address) -> Bool {
