@@ -5,40 +5,37 @@ import ./policy { Pair, Wait }
 // A number of needless waits in a row.
 pub type Patience = Int where it >= 1
 
-type Suspect { store: Pc, patience_left: Patience }
+pub type LearnedPairs {
+  patience: Patience,
+  patience_left: Map<Pair, Patience> = Map(),
 
-pub type LearnedPairs { patience: Patience, by_load: List<List<Suspect>> }
+  // How many pairs each load is in. Most are in none, and need no lookup.
+  pair_counts: List<Size>,
+}
 
 pub fn LearnedPairs.new(code_size: Size, patience: Patience) -> LearnedPairs {
-  LearnedPairs { patience, by_load: List.filled_by(code_size, _ => List<Suspect>()) }
+  LearnedPairs { patience, pair_counts: List.filled(code_size, 0) }
 }
 
-pub fn LearnedPairs.has_any(self, load: Pc) -> Bool { not @by_load[load].is_empty() }
+pub fn LearnedPairs.has_any(self, load: Pc) -> Bool { @pair_counts[load] > 0 }
 
-pub fn LearnedPairs.has(self, pair: Pair) -> Bool { @position(pair) is not none }
-
-fn LearnedPairs.position(self, pair: Pair) -> Int? {
-  @by_load[pair.load].find_where(suspect => suspect.store == pair.store)
-}
+pub fn LearnedPairs.has(self, pair: Pair) -> Bool { @patience_left.has(pair) }
 
 pub fn LearnedPairs.note_collision(edit self, pair: Pair) {
-  suspect = Suspect { store: pair.store, patience_left: @patience }
-  if @position(pair) is some(at) {
-    @by_load[pair.load][at] = suspect
-  } else {
-    @by_load[pair.load].push(suspect)
-  }
+  if not @has(pair) { @pair_counts[pair.load] += 1 }
+  @patience_left[pair] = @patience
 }
 
 // A pair that has stopped colliding is forgotten, or one collision would slow its load for good.
 pub fn LearnedPairs.note_wait(edit self, wait: Wait) {
-  at = @position(wait.pair) else return
-  edit suspects = @by_load[wait.pair.load]
+  if not @has_any(wait.pair.load) { return }
+  edit left = @patience_left.get(wait.pair) else return
   if wait.is_needed {
-    suspects[at].patience_left = @patience
-  } else if suspects[at].patience_left > 1 {
-    suspects[at].patience_left -= 1
+    left = @patience
+  } else if left > 1 {
+    left -= 1
   } else {
-    _ = suspects.swap_remove(at)
+    _ = @patience_left.swap_remove(wait.pair)
+    @pair_counts[wait.pair.load] -= 1
   }
 }

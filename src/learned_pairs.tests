@@ -23,5 +23,5 @@ test "a pair is forgotten after enough needless waits in a row" {
   expect pairs.has(pair)
 
   pairs.note_wait(needless)
-  expect not pairs.has(pair) and pairs.has(other)
+  expect not pairs.has(pair) and pairs.has(other) and pairs.has_any(3)
 }
