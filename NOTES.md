@@ -21,3 +21,25 @@ SPEC.md is a short brief, so these were decided here.
 5. The report blames the right pair of instructions, and never calls a wait needless if it prevented
    a collision.
 6. A damaged program is refused with a reason, and no program crashes the emulator.
+
+## Other rules
+- A load that's still held after the last store that gives it bytes is known counts as two waits: a
+  needed one that's blamed on that store, and a needless one that's blamed on the store that it was
+  held for last.
+- Waits are only counted for loads that retire. Collisions and mispredictions are counted when they
+  happen, even on a path that's canceled later, and `learn` learns from those collisions too.
+- If one store collides with several loads, that's one collision, with the oldest of them.
+- `learn` has room for any number of pairs. It forgets one after `--patience` needless waits in a row,
+  and a needed wait or a collision starts that count again.
+- Pairs are listed by their total cost, and ties by the load's position and then the store's.
+- The window holds at most 64 instructions. Any number of loads may read in one cycle, and a forwarded
+  read takes as long as one from memory.
+- Each branch has a two-bit counter, which changes when it retires. At first, only a branch that goes
+  backward or to itself is predicted to be taken.
+- Arithmetic wraps, and a shift uses its count modulo 64. Dividing by zero gives all ones, and its
+  remainder is the dividend. No instruction faults.
+- A target may be an instruction's number in place of a label. A later `.data` overwrites an earlier.
+- Bytecode is refused if a field that its instruction doesn't use isn't zero.
+- Without `--limit`, an endless program runs until it's interrupted. At the limit, whatever is still in
+  flight is dropped, and doesn't count as canceled.
+- `assemble` refuses an `--out` that is the file named as its program.
