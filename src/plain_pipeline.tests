@@ -22,7 +22,8 @@ type Flight {
 
   // The rest is for loads. A source is a store's number, or -1 if no store has written the byte.
   blockers: List<Int> = [],
-  sources: List<Int> = [],
+  sources: List<Int> = [],  // as of its latest try to read
+  was_held: Bool = false,   // at that try
   needed_cycles: Int = 0,
   held_cycles: Int = 0,
   last_supplier: Int = 0,
@@ -148,7 +149,6 @@ fn Model.sources(self, at: Int) -> List<Int> {
 fn Model.address_load(edit self, at: Int, take addresses: List<Int>) {
   @flights[at].stage = :addressed
   @flights[at].addresses = addresses
-  @flights[at].sources = @sources(at)
   @flights[at].blockers = @flights[..at]
     .filter(flight => flight.is_store() and flight.addresses is none)
     .filter(
@@ -162,9 +162,8 @@ fn Model.address_store(edit self, at: Int, take addresses: List<Int>) {
   Flight { number, pc, .. } = @flights[at]
   for later in at + 1..@flights.size {
     if @flights[later].instruction.opcode.form != :load { continue }
-    sources = @sources(later)
-    has_changed = sources != @flights[later].sources
-    if has_changed and @flights[later].stage is :reading | :finished {
+    has_read = @flights[later].stage is :reading | :finished
+    if has_read and @sources(later) != @flights[later].sources {
       pair = Pair { load: @flights[later].pc, store: pc }
       count(edit @tally.pairs.get_or_insert(pair, PairCosts {}).collisions, @flights.size - later)
       if @policy == :learn { @learned[pair] = @design.patience }
@@ -173,26 +172,31 @@ fn Model.address_store(edit self, at: Int, take addresses: List<Int>) {
     }
 
     edit load = @flights[later]
-    load.sources = sources
-    if load.blockers.is_empty() { continue }
-    if has_changed {
-      (load.needed_cycles, load.last_supplier) = (load.held_cycles, pc)
-    }
-
     if load.blockers.has(number) { load.last_blocker = pc }
     load.blockers.retain(blocker => blocker != number)
   }
 }
 
+// Compares whole cycles, so the order of the stores within one can't matter.
+fn Model.review_wait(edit self, at: Int, sources: [Int]) {
+  if not @flights[at].was_held { return }
+  newest = sources.filter(source => not @flights[at].sources.has(source)).max() else return
+  @flights[at].needed_cycles = @flights[at].held_cycles
+  @flights[at].last_supplier = @flights[newest - @retired].pc
+}
+
 fn Model.try_to_read(edit self, at: Int) {
   if @flights[at].stage != :addressed { return }
-  if not @flights[at].blockers.is_empty() {
+  sources = @sources(at)
+  @review_wait(at, sources)
+  @flights[at].sources = sources
+  @flights[at].was_held = not @flights[at].blockers.is_empty()
+  if @flights[at].was_held {
     @flights[at].held_cycles += 1
     return
   }
 
   var value = u64(0)
-  sources = @sources(at)
   for i, address in @flights[at].addresses else [] {
     byte = if sources[i] >= @retired {
       store = sources[i] - @retired

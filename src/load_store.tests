@@ -1,0 +1,80 @@
+import ./memory { AccessSize }
+
+// With so few cycles and addresses, stores often become known together, and often overlap.
+const cycle_count = 4
+type Cycle = Int where 0 <= it < cycle_count
+type Near = Int where -4 <= it <= 4
+
+// A load or a store, and the cycle in which its address becomes known.
+data Access { start: Near, size: AccessSize, known: Cycle }
+data Store { access: Access, is_learned: Bool }
+
+fn Access.span(self) -> Span { Span { address: u16.wrap(@start), size: @size } }
+
+// What happened to a load.
+data Outcome {
+  read: Cycle,
+  waits: List<Wait>,
+  collisions: List<(Cycle, Pc)>,  // every store that it turned out to have read too early for
+}
+
+// Runs a program of some stores and then a load. The stores have their values from the start.
+fn play(policy: Policy, stores: [Store], load: Access, head: Slot) -> Outcome {
+  var learned = LearnedPairs.new(stores.size + 1, 1)
+  for pc, store in stores {
+    if store.is_learned {
+      learned.note_collision(Pair { load: stores.size, store: pc })
+    }
+  }
+
+  var unit = LoadStoreUnit.new(policy, learned), ring = Window { head }
+  for pc in 0..stores.size {
+    slot = ring.push()
+    unit.add_store(slot, pc)
+    unit.set_store_value(slot, 0)
+  }
+
+  load_slot = ring.push()
+  unit.add_load(load_slot, stores.size)
+  contents = Memory.new([])
+  var read_cycles = List<Cycle>(), collisions = List<(Cycle, Pc)>()
+  for cycle in 0..cycle_count {
+    for pc, store in stores {
+      if store.access.known != cycle { continue }
+      too_early = unit.set_store_address(ring, ring.slot_at(pc), store.access.span(), cycle)
+      if too_early is not none { collisions.push((cycle, pc)) }
+    }
+
+    if load.known == cycle { unit.set_load_address(ring, load_slot, load.span(), cycle) }
+    if unit.read_ready_loads(ring, contents) != 0 { read_cycles.push(cycle) }
+  }
+
+  [read_cycle] = read_cycles else panic("a load reads once")
+  Outcome { read: read_cycle, waits: unit.waits_of(load_slot), collisions }
+}
+
+// This doesn't say how to account for a wait. It tries what would have happened without it.
+test "a cycle of waiting is needed just if reading in it would have collided" (
+  drafts: List<Store>,
+  load: Access,
+  head: Slot,
+) {
+  stores = drafts.first_items(slot_count - 1)
+  for policy in Policy.all {
+    actual = play(policy, stores, load, head)
+    var needed = 0, needless = 0, blamed: Pc? = none
+    for cycle in load.known..actual.read {
+      hasty = play(:never_wait, stores, Access { ..load, known: cycle }, head)
+      if hasty.collisions.last_where(((known, _)) => known <= actual.read) is some((_, store)) {
+        needed += 1
+        blamed = store
+      } else {
+        needless += 1
+      }
+    }
+
+    expect actual.waits.filter(wait => wait.is_needed).sum(wait => wait.cycles) == needed
+    expect actual.waits.filter(wait => not wait.is_needed).sum(wait => wait.cycles) == needless
+    expect actual.waits.first_where(wait => wait.is_needed)?.pair.store == blamed
+  }
+}
