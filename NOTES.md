@@ -26,11 +26,17 @@ SPEC.md is a short brief, so these were decided here.
 - A load that's still held after the last store that gives it bytes is known counts as two waits: a
   needed one that's blamed on that store, and a needless one that's blamed on the store that it was
   held for last.
+- A store that becomes known in the cycle in which a wait ends became known during that wait, whether
+  or not the load was held for it, and whatever the stores' order. If it gives the load a byte, the
+  whole wait was needed, and if it gives none, it changes nothing.
+- A needed wait is blamed on the last store to become known that gives the load bytes, and on the
+  newest if several do in one cycle.
 - Waits are only counted for loads that retire. Collisions and mispredictions are counted when they
   happen, even on a path that's canceled later, and `learn` learns from those collisions too.
 - If one store collides with several loads, that's one collision, with the oldest of them.
 - `learn` has room for any number of pairs. It forgets one after `--patience` needless waits in a row,
-  and a needed wait or a collision starts that count again.
+  and a collision or a needed wait that's blamed on that pair starts the count again. Only a collision
+  teaches a new pair.
 - Pairs are listed by their total cost, and ties by the load's position and then the store's.
 - The window holds at most 64 instructions. Any number of loads may read in one cycle, and a forwarded
   read takes as long as one from memory.

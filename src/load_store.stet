@@ -40,7 +40,8 @@ pub type LoadStoreUnit {
   known_stores: Slots = 0,
   stores_with_value: Slots = 0,
 
-  // A load whose address is known is in exactly one of these.
+  // A load whose address is known is in exactly one of these, except that one whose wait is ending
+  // is both held and ready until the loads read. So every store of that cycle counts for its wait.
   held_loads: Slots = 0,     // waiting for the addresses of its `blockers`
   starved_loads: Slots = 0,  // waiting for the value of a store that gives it bytes
   ready_loads: Slots = 0,
@@ -95,12 +96,12 @@ pub fn LoadStoreUnit.set_store_address(
       (hold.needed_until, hold.last_supplier) = (cycle, @pcs[store])
     }
 
-    @blockers[load] &= ~only(store)
-    if @blockers[load] == 0 {
+    if @blockers[load] == only(store) {
       (hold.until, hold.last_blocker) = (cycle, @pcs[store])
-      @held_loads &= ~only(load)
       @ready_loads |= only(load)
     }
+
+    @blockers[load] &= ~only(store)
   })
 
   too_early = supplied & @read_loads
@@ -156,6 +157,7 @@ fn LoadStoreUnit.retry(edit self, loads: Slots) {
 // Lets every load that can read do so, and returns those that did.
 pub fn LoadStoreUnit.read_ready_loads(edit self, window: Window, memory: Memory) -> Slots {
   loads = replace(edit @ready_loads, 0)
+  @held_loads &= ~loads
   each_slot(loads, load => {
     span = @accesses.spans[load]
     found = @forward_to(window, load, span)

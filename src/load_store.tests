@@ -78,3 +78,33 @@ test "a cycle of waiting is needed just if reading in it would have collided" (
     expect actual.waits.first_where(wait => wait.is_needed)?.pair.store == blamed
   }
 }
+
+test "a needed wait renews only the pair that it's blamed on, and teaches none" {
+  // The load is held for store 0, and one more needless wait would make it forget that pair.
+  // Store 1 becomes known in the same cycle as store 0, and gives the load its byte.
+  (held_for, supplier) = (Pair { load: 2, store: 0 }, Pair { load: 2, store: 1 })
+  var learned = LearnedPairs.new(3, 2)
+  learned.note_collision(held_for)
+  learned.note_wait(Wait { pair: held_for, cycles: 1, is_needed: false })
+
+  var unit = LoadStoreUnit.new(:learn, learned), waits = List<Wait>()
+  ring = Window { size: 3 }
+  for store in 0..2 {
+    unit.add_store(store, store)
+    unit.set_store_value(store, 0)
+  }
+
+  unit.add_load(2, 2)
+  unit.set_load_address(ring, 2, Span { address: 1, size: 1 }, 0)
+  for store in 0..2 {
+    expect unit.set_store_address(ring, store, Span { address: u16(store), size: 1 }, 5) is none
+  }
+
+  expect unit.read_ready_loads(ring, Memory.new([])) == only(2)
+  unit.retire_load(2, wait => waits.push(wait))
+  expect waits == [Wait { pair: supplier, cycles: 5, is_needed: true }]
+  expect unit.learned.has(held_for) and not unit.learned.has(supplier)
+
+  unit.learned.note_wait(Wait { pair: held_for, cycles: 1, is_needed: false })
+  expect not unit.learned.has(held_for)
+}
