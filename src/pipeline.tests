@@ -235,3 +235,49 @@ test "each byte comes from the newest earlier store, and only retired stores rea
 
   expect count == 400 and pipeline.state.memory.bytes == bytes
 }
+
+// Returns the stores whose addresses are known, oldest first, with the bytes that each one writes.
+fn Pipeline.known_stores(self) -> List<(Number, List<Int>)> {
+  List
+    .filled_by(@window.size, rank => @window.slot_at(rank))
+    .filter(slot => has(@unit.stores() & @finished, slot))
+    .map(slot => (@number_of(slot), @addresses_of(slot)))
+}
+
+fn Pipeline.addresses_of(self, slot: Slot) -> List<Int> {
+  span = @unit.accesses.spans[slot]
+  List.filled_by(span.size, i => (Int(span.address) + i) % 65_536)
+}
+
+// This doesn't say how to find a collision. It looks at what each cycle has left behind.
+test "a cycle cancels for one cause, and never blames a store that gives the load nothing" (
+  seed: u64,
+  width: Capacity,
+) {
+  for policy in Policy.all {
+    var pipeline = Pipeline.new(crowded_program(seed), policy, Design { width }, 400)
+    var collisions = 0
+    pipeline.is_tracing = true
+    while not pipeline.is_done() {
+      known_before = pipeline.known_stores()
+      pipeline.step()
+      causes = replace(edit pipeline.events, []).filter_map(event => {
+        if event.fate is :canceled(cause) { cause } else { none }
+      })
+
+      expect causes.all(cause => cause == causes[0])
+      some(:collision(load, blamed)) = causes.first() else continue
+      collisions += 1
+
+      // The load's slot keeps its address until another instruction has executed there.
+      addresses = pipeline.addresses_of(pipeline.window.slot_at(load - pipeline.retired))
+      stores = pipeline.known_stores()
+      suppliers = addresses.filter_map(address => stores.last_where(store => store.1.has(address)))
+      expect suppliers.any(store => store.0 == blamed)
+      expect suppliers.filter(store => not known_before.has(store)).map(store => store.0).max()
+        == blamed
+    }
+
+    expect pipeline.tally.pairs.values().sum(costs => costs.collisions.times) == collisions
+  }
+}

@@ -19,6 +19,7 @@ type Flight {
   due: Int = 0,
   value: u64 = 0,
   addresses: List<Int>? = none,
+  is_mispredicted: Bool = false,  // until what follows it has been canceled
 
   // The rest is for loads. A source is a store's number, or -1 if no store has written the byte.
   blockers: List<Int> = [],
@@ -53,12 +54,11 @@ pub fn run_model(program: Program, policy: Policy, design: Design, limit: Int) -
       if model.retired < limit and model.flights.first()?.stage == Stage.finished { model.retire() }
     }
 
-    var at = 0
-    while at < model.flights.size {
+    for at in 0..model.flights.size {
       if model.flights[at].due == model.cycle { model.finish(at) }
-      at += 1
     }
 
+    model.cancel_oldest_mistake()
     for load in 0..model.flights.size { model.try_to_read(load) }
     model.start()
     for _ in 0..design.width { model.fetch() }
@@ -114,7 +114,7 @@ fn Model.finish(edit self, at: Int) {
   if @flights[at].stage == :reading { @flights[at].stage = :finished }
   if @flights[at].stage != :executing { return }
 
-  Flight { pc, instruction, is_taken, .. } = @flights[at]
+  Flight { instruction, is_taken, .. } = @flights[at]
   right = @right(at) else panic("it has started")
   addresses = List.filled_by(
     instruction.opcode.size,
@@ -128,8 +128,7 @@ fn Model.finish(edit self, at: Int) {
     :store => @address_store(at, addresses)
     :branch if instruction.is_taken(@left(at) else panic("it has started"), right) != is_taken => {
       @flights[at].is_taken = not is_taken
-      count(edit @tally.mispredictions, @flights.size - at - 1)
-      @cancel_from(at + 1, if is_taken { pc + 1 } else { instruction.constant })
+      @flights[at].is_mispredicted = true
     }
     :branch | :jump | :halt => {}
   }
@@ -149,6 +148,10 @@ fn Model.sources(self, at: Int) -> List<Int> {
 fn Model.address_load(edit self, at: Int, take addresses: List<Int>) {
   @flights[at].stage = :addressed
   @flights[at].addresses = addresses
+  @choose_blockers(at)
+}
+
+fn Model.choose_blockers(edit self, at: Int) {
   @flights[at].blockers = @flights[..at]
     .filter(flight => flight.is_store() and flight.addresses is none)
     .filter(
@@ -160,20 +163,40 @@ fn Model.address_load(edit self, at: Int, take addresses: List<Int>) {
 fn Model.address_store(edit self, at: Int, take addresses: List<Int>) {
   @flights[at].addresses = addresses
   Flight { number, pc, .. } = @flights[at]
-  for later in at + 1..@flights.size {
-    if @flights[later].instruction.opcode.form != :load { continue }
-    has_read = @flights[later].stage is :reading | :finished
-    if has_read and @sources(later) != @flights[later].sources {
-      pair = Pair { load: @flights[later].pc, store: pc }
-      count(edit @tally.pairs.get_or_insert(pair, PairCosts {}).collisions, @flights.size - later)
-      if @policy == :learn { @learned[pair] = @design.patience }
-      @cancel_from(later, pair.load)
+  for edit load in @flights[at + 1..] {
+    if load.blockers.has(number) { load.last_blocker = pc }
+    load.blockers.retain(blocker => blocker != number)
+  }
+}
+
+// Looks at what's known when all of the cycle's instructions have finished.
+fn Model.cancel_oldest_mistake(edit self) {
+  for at in 0..@flights.size {
+    Flight { pc, instruction, is_taken, stage, .. } = @flights[at]
+    if @flights[at].is_mispredicted {
+      @flights[at].is_mispredicted = false
+      count(edit @tally.mispredictions, @flights.size - at - 1)
+      @cancel_from(at + 1, if is_taken { instruction.constant } else { pc + 1 })
       return
     }
 
-    edit load = @flights[later]
-    if load.blockers.has(number) { load.last_blocker = pc }
-    load.blockers.retain(blocker => blocker != number)
+    if instruction.opcode.form != :load or stage is not :reading | :finished { continue }
+    newest = @sources(at).filter(source => not @flights[at].sources.has(source)).max() else continue
+    @collide(at, newest - @retired)
+    return
+  }
+}
+
+fn Model.collide(edit self, load: Int, store: Int) {
+  pair = Pair { load: @flights[load].pc, store: @flights[store].pc }
+  count(edit @tally.pairs.get_or_insert(pair, PairCosts {}).collisions, @flights.size - load)
+  @cancel_from(load, pair.load)
+  if @policy != :learn { return }
+  @learned[pair] = @design.patience
+
+  // The pair already applies to a load after the store that got its address in this cycle.
+  for at in store + 1..load {
+    if @flights[at].stage == :addressed and @flights[at].due == @cycle { @choose_blockers(at) }
   }
 }
 
