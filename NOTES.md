@@ -19,7 +19,8 @@ SPEC.md is a short brief, so these were decided here.
 4. A load that went too early is redone with everything after it, and a load whose bytes all came
    from the right places never counts as a collision.
 5. The report blames the right pair of instructions, and never calls a wait needless if it prevented
-   a collision.
+   a collision. A collision is never blamed on a store whose bytes for that load are all overwritten
+   by stores that come before the load and are known by the end of that cycle.
 6. A damaged program is refused with a reason, and no program crashes the emulator.
 
 ## Other rules
@@ -32,8 +33,16 @@ SPEC.md is a short brief, so these were decided here.
 - A needed wait is blamed on the last store to become known that gives the load bytes, and on the
   newest if several do in one cycle.
 - Waits are only counted for loads that retire. Collisions and mispredictions are counted when they
-  happen, even on a path that's canceled later, and `learn` learns from those collisions too.
-- If one store collides with several loads, that's one collision, with the oldest of them.
+  happen, even on a path that's canceled in a later cycle, and `learn` learns from those collisions
+  too.
+- Stores whose addresses become known in one cycle are judged together. The oldest load that has read
+  too early for any of them is redone, and that's the cycle's only collision.
+- A collision is blamed on the newest of that cycle's stores that gives the load a byte, and `learn`
+  learns that pair alone. A store that's known in a later cycle takes no blame from it.
+- If a cycle has both a collision and a mispredicted branch, only the older of the load and the branch
+  is counted, with all of the canceled instructions. If that's the branch, `learn` learns nothing.
+- A new pair already holds a load that gets its address in the collision's cycle, if that load comes
+  after the blamed store.
 - `learn` has room for any number of pairs. It forgets one after `--patience` needless waits in a row,
   and a collision or a needed wait that's blamed on that pair starts the count again. Only a collision
   teaches a new pair.

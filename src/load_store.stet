@@ -72,14 +72,15 @@ pub fn LoadStoreUnit.set_store_value(edit self, store: Slot, value: u64) {
   @retry(@starved_loads)
 }
 
-// Returns the oldest load that has read too early for this store, which the caller has to redo.
+// Returns the loads that have read too early for this store. A cycle's stores go oldest first, so
+// that a wait is blamed on the newest.
 pub fn LoadStoreUnit.set_store_address(
   edit self,
   window: Window,
   store: Slot,
   span: Span,
   cycle: Size,
-) -> Slot? {
+) -> Slots {
   @accesses.place(store, span)
   @unknown_stores &= ~only(store)
   @known_stores |= only(store)
@@ -104,14 +105,16 @@ pub fn LoadStoreUnit.set_store_address(
     @blockers[load] &= ~only(store)
   })
 
-  too_early = supplied & @read_loads
-  if too_early == 0 { return none }
-  load = window.oldest(too_early)
-  if @policy == :learn {
-    @learned.note_collision(Pair { load: @pcs[load], store: @pcs[store] })
-  }
+  supplied & @read_loads
+}
 
-  load
+// Returns the stores that give the load at least one byte, of those that are known by now.
+pub fn LoadStoreUnit.suppliers_of(self, window: Window, load: Slot) -> Slots {
+  @forward_to(window, load, @accesses.spans[load]).suppliers
+}
+
+pub fn LoadStoreUnit.note_collision(edit self, pair: Pair) {
+  if @policy == :learn { @learned.note_collision(pair) }
 }
 
 // Returns the loads that the store gives a byte to. Overlapping isn't enough, since the stores

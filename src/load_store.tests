@@ -42,7 +42,7 @@ fn play(policy: Policy, stores: [Store], load: Access, head: Slot) -> Outcome {
     for pc, store in stores {
       if store.access.known != cycle { continue }
       too_early = unit.set_store_address(ring, ring.slot_at(pc), store.access.span(), cycle)
-      if too_early is not none { collisions.push((cycle, pc)) }
+      if too_early != 0 { collisions.push((cycle, pc)) }
     }
 
     if load.known == cycle { unit.set_load_address(ring, load_slot, load.span(), cycle) }
@@ -97,7 +97,7 @@ test "a needed wait renews only the pair that it's blamed on, and teaches none" 
   unit.add_load(2, 2)
   unit.set_load_address(ring, 2, Span { address: 1, size: 1 }, 0)
   for store in 0..2 {
-    expect unit.set_store_address(ring, store, Span { address: u16(store), size: 1 }, 5) is none
+    expect unit.set_store_address(ring, store, Span { address: u16(store), size: 1 }, 5) == 0
   }
 
   expect unit.read_ready_loads(ring, Memory.new([])) == only(2)

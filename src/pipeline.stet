@@ -10,7 +10,7 @@ import ./learned_pairs { LearnedPairs, Patience }
 import ./load_store { LoadStoreUnit }
 import ./policy { Pair, Policy }
 import ./tally { Tally }
-import ./window { Slot, Slots, Window, each_slot, has, only, slot_count }
+import ./window { Slot, Slots, Window, each_slot, has, only, slot_count, slots_where }
 
 // The cycles from a load's read until its value can be used, whether or not it's forwarded.
 const read_latency = 3
@@ -202,14 +202,40 @@ fn Pipeline.read_ready_loads(edit self) {
   if @is_tracing { each_slot(loads, load => @record_origins(load)) }
 }
 
-// The oldest goes first, since it may cancel the others.
-fn Pipeline.finish_due(edit self) {
+// The oldest goes first, since it may cancel the others. A collision takes its store's turn, so the
+// loads after that store already heed what was learned from it.
+inline fn Pipeline.finish_due(edit self) {
   today = @cycle % calendar_size
+  collision = @address_stores(@calendar[today])
   while @calendar[today] != 0 {
     slot = @window.oldest(@calendar[today])
     @calendar[today] &= ~only(slot)
     @finish(slot)
+    if collision is some((load, store)) and store == slot { @redo(load, store) }
   }
+}
+
+// Makes known the addresses of all the stores that are due, and only then judges them, since one
+// may cover another. Returns the load and the store of the cycle's collision, if it has one.
+inline fn Pipeline.address_stores(edit self, due: Slots) -> (Slot, Slot)? {
+  stores = due & @unit.stores()
+  var left = stores, too_early = u64(0)
+  while left != 0 {
+    store = @window.oldest(left)
+    left &= ~only(store)
+    span = @entries[store].instruction.span(@right.values[store])
+    too_early |= @unit.set_store_address(@window, store, span, @cycle)
+  }
+
+  if too_early == 0 { return none }
+  load = @window.oldest(too_early)
+
+  // An older branch is about to cancel the load anyway.
+  if slots_where(due & @window.older_than(load), slot => @is_mispredicted(slot)) != 0 {
+    return none
+  }
+
+  (load, @window.newest(stores & @unit.suppliers_of(@window, load)))
 }
 
 fn Pipeline.finish(edit self, slot: Slot) {
@@ -224,12 +250,8 @@ fn Pipeline.finish(edit self, slot: Slot) {
       return
     }
     :load => @publish(slot, @unit.accesses.values[slot])
-    :store => if @unit.set_store_address(@window, slot, instruction.span(right), @cycle)
-        is some(load) {
-      @redo(load, slot)
-    }
-    :branch => @resolve_branch(slot, instruction.is_taken(left, right))
-    :jump | :halt => {}
+    :branch => if @is_mispredicted(slot) { @correct_branch(slot) }
+    :store | :jump | :halt => {}
   }
 
   @finished |= only(slot)
@@ -244,10 +266,16 @@ inline fn Pipeline.publish(edit self, slot: Slot, value: u64) {
   )
 }
 
-fn Pipeline.resolve_branch(edit self, slot: Slot, is_taken: Bool) {
-  if is_taken == @entries[slot].is_taken { return }
-  @entries[slot].is_taken = is_taken
-  Entry { pc, instruction, .. } = @entries[slot]
+// Whether an instruction that's due is a branch that was guessed wrong.
+inline fn Pipeline.is_mispredicted(self, slot: Slot) -> Bool {
+  Entry { instruction, is_taken, .. } = @entries[slot]
+  instruction.opcode.form == :branch
+    and instruction.is_taken(@left.values[slot], @right.values[slot]) != is_taken
+}
+
+fn Pipeline.correct_branch(edit self, slot: Slot) {
+  @entries[slot].is_taken = not @entries[slot].is_taken
+  Entry { pc, instruction, is_taken, .. } = @entries[slot]
   kept = @window.age_rank(slot) + 1
   @tally.mispredictions.add(@window.size - kept)
   @restart(
@@ -262,6 +290,7 @@ fn Pipeline.redo(edit self, load: Slot, store: Slot) {
   pair = Pair { load: @entries[load].pc, store: @entries[store].pc }
   kept = @window.age_rank(load)
   @tally.add_collision(pair, @window.size - kept)
+  @unit.note_collision(pair)
   @restart(kept, pair.load, :collision(@number_of(load), @number_of(store)))
 }
 

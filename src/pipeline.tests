@@ -142,6 +142,27 @@ test "learning gives up on a pair that has stopped colliding" {
     == [(1, 5)]
 }
 
+test "a pair holds a load after its store in the very cycle in which it's learned" {
+  // Each loop runs twice. The second load collides with the first store just as the first load gets
+  // its address, and that one would go on to collide with the second store.
+  source = """
+            div r1, r0, 1
+            div r2, r0, 1
+    stores: st1 [r1+8], r0
+            div r1, r1, 1
+            xor r9, r9, 1
+            bne r9, r0, stores
+    loads:  ld1 r3, [r2+8]
+            set r2, 0
+            xor r9, r9, 1
+            bne r9, r0, loads
+    """
+  design = Design { penalty: 0 }
+  expect tally_of(source, :never_wait, design).pairs.values()[0].collisions.times == 2
+  expect tally_of(source, :learn, design).pairs.values()[0].collisions.times == 1
+  expect_models_costs(assemble(source), design, 100)
+}
+
 test "crowded loads and stores give the in-order result" (seed: u64, design: Design) {
   expect_in_order_result(crowded_program(seed), design, 300)
   expect_in_order_result(crowded_program(seed), Design {}, 300)
