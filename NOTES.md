@@ -1,14 +1,7 @@
 # Notes
 
 ## Open questions
-SPEC.md is a short brief, so these were decided here.
-
-- **What is a "byte program"?** It's taken to be bytecode in a file. Nobody wants to write that by
-  hand, so the command also reads assembly text, and converts between the two.
-- **Does "never wait" wait for a store's value?** Yes. The policies only differ over stores whose
-  address is unknown. A load that's known to need a store's bytes waits for them under all three.
-- **Is it a collision if the late store writes the value that the load already has?** Yes. Only
-  addresses are compared, a byte at a time.
+None.
 
 ## Rules that must always hold
 1. Each byte of a completed load comes from the newest earlier store to that address, or from memory
@@ -24,6 +17,11 @@ SPEC.md is a short brief, so these were decided here.
 6. A damaged program is refused with a reason, and no program crashes the emulator.
 
 ## Other rules
+- The spec's "byte program" is bytecode in a file.
+- The policies only differ over stores whose address is unknown. A load that's known to need a store's
+  bytes waits for its value under all three.
+- It's a collision even if the late store writes the value that the load already has. Only addresses
+  are compared, a byte at a time.
 - A load that's still held after the last store that gives it bytes is known counts as two waits: a
   needed one that's blamed on that store, and a needless one that's blamed on the store that it was
   held for last.
