@@ -1,5 +1,5 @@
 // Turns assembly text into a program. README.md describes the language.
-import ./isa { Form, Instruction, Opcode, Pc, Program, Register }
+import ./isa { Form, Instruction, Opcode, Pc, Program, Register, max_code_size }
 import ./memory { memory_size }
 
 pub type Problem =
@@ -13,6 +13,7 @@ pub type Problem =
   | bad_target(Text)
   | bad_byte(Text)
   | data_outside_memory
+  | too_many_instructions
 
 pub data Mistake { line_number: Size, problem: Problem }
 
@@ -30,6 +31,8 @@ Mistake is Shown {
       :bad_target(word) => "'{word}' isn't a label or the number of an instruction"
       :bad_byte(word) => "expected a byte from 0 to 255, but found '{word}'"
       :data_outside_memory => "expected an address, and then bytes that fit in memory from there"
+      :too_many_instructions =>
+        "a program can have {max_code_size.with_commas()} instructions at most"
     }
 
     "line {@line_number}: {reason}"
@@ -51,6 +54,10 @@ type Statement { line_number: Size, mnemonic: Str, operands: Str }
 type Targets { labels: Map<Text, Pc>, code_size: Size }
 
 pub fn assemble(source: Str) -> Program {
+  // Building a Program that couldn't be run would be a panic, so this rules that out too.
+  claim never panics
+  claim terminates
+
   var statements = List<Statement>(), labels = Map<Text, Pc>(), data = List<u8>()
   for index, line in source.lines() {
     {
@@ -66,6 +73,7 @@ pub fn assemble(source: Str) -> Program {
       if mnemonic == ".data" {
         place_data(edit data, operands)
       } else {
+        if statements.size == max_code_size { fail Problem.too_many_instructions }
         statements.push(Statement { line_number: index + 1, mnemonic, operands })
       }
     } catch problem {
@@ -102,6 +110,8 @@ fn place_data(edit data: List<u8>, operands: Str) {
 }
 
 fn parse_instruction(statement: Statement, targets: Targets) -> Instruction {
+  claim if succeeds { result.fits(targets.code_size) }
+
   opcode = Opcode.all.first_where(each => each.mnemonic == statement.mnemonic)
     else fail Problem.unknown_mnemonic(statement.mnemonic)
   operands = statement.operands.split(',').map(operand => operand.trim())

@@ -28,7 +28,7 @@ Damaged is Shown {
 pub fn is_bytecode(bytes: [u8]) -> Bool { bytes.starts_with(magic) }
 
 pub fn encode(program: Program) -> List<u8> {
-  require program.code.size <= u32.max_value()
+  claim never panics
 
   var bytes = copy magic[..]
   bytes.put_le32(u32(program.code.size))
@@ -38,13 +38,9 @@ pub fn encode(program: Program) -> List<u8> {
 }
 
 pub fn decode(bytes: [u8]) -> Program {
+  // Building a Program that couldn't be run would be a panic, so this rules that out too.
   claim never panics
-
-  // Whatever it accepts is safe to run.
-  claim if succeeds { result.data.size <= memory_size }
-  claim if succeeds {
-    every instruction in result.code { instruction.fits(result.code.size) }
-  }
+  claim terminates
 
   if not is_bytecode(bytes) { fail Damaged.not_bytecode }
   count = Int(bytes.le32(magic.size) else fail Damaged.truncated)

@@ -1,5 +1,5 @@
 // The invented machine's instructions, and what each one computes.
-import ./memory { AccessSize, Memory, Span }
+import ./memory { AccessSize, Memory, Span, memory_size }
 
 pub const register_count = 16
 
@@ -58,8 +58,14 @@ pub data Instruction {
 // An instruction's position in its program. The one just past the last instruction ends the run.
 pub type Pc = Size
 
-// Every instruction has to fit its code (see `Instruction.fits`). `data` is how memory begins.
+// Bytecode has four bytes for the number of instructions.
+pub const max_code_size = (1 << 32) - 1
+
+// `data` is how memory begins.
 pub data Program { code: List<Instruction>, data: List<u8> = [] }
+  where code.size <= max_code_size
+    and data.size <= memory_size
+    and every instruction in code { instruction.fits(code.size) }
 
 // All that a program can see of the machine.
 pub data State { registers: Registers, memory: Memory }
