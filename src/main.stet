@@ -6,11 +6,12 @@ import io
 import system
 import ./assembler
 import ./bytecode
+import ./checked_trace
 import ./comparison
 import ./isa { Program }
 import ./learned_pairs { Patience }
 import ./listing
-import ./pipeline { Capacity, Design, Penalty, Pipeline }
+import ./pipeline { Capacity, Design, Penalty }
 import ./policy { Policy }
 import ./report
 import ./trace
@@ -82,11 +83,12 @@ fn print_comparison(program: Program, options: RunOptions) {
 }
 
 fn print_trace(program: Program, options: TraceOptions) {
-  var pipeline =
-    Pipeline.new(program, options.policy, options.machine.design(), options.machine.limit)
+  (design, limit) = (options.machine.design(), options.machine.limit)
   io.with_stdout(add => {
     add(trace.heading)
-    pipeline.run_with_trace(event => add(trace.line(program.code, event)))
+    checked_trace.follow(program, options.policy, design, limit, event => {
+      add(trace.line(program.code, event))
+    })
   }) catch e {
     fail Failure.output_lost("{e}")
   }
