@@ -1,22 +1,36 @@
 // Runs a program one instruction at a time. This defines the answer that every policy has to give.
+import ./count
 import ./isa { Instruction, Pc, Program, State }
+import ./meaning { Machine, after, can_reach, is_result, stops_after }
 
 pub type Interpreter {
   code: [Instruction],
+  program: ProofOnly<Program>,
   limit: Size?,
   pub readonly state: State,
   pub readonly pc: Pc = 0,
   pub readonly completed: Size = 0,
 }
+  claim @code == @program.code and @pc <= @code.size and @state.registers[0] == 0
+  claim Machine { state: @state, pc: @pc } == after(@program, @completed)
+  claim can_reach(@program, @limit, @completed)
 
 // With a limit, it stops after that many instructions.
 pub fn Interpreter.new(program: Program, limit: Size? = none) -> Interpreter {
-  Interpreter { code: program.code, limit, state: program.initial_state() }
+  Interpreter {
+    code: program.code,
+    program: proof_only(program),
+    limit,
+    state: program.initial_state(),
+  }
 }
 
 pub fn Interpreter.is_done(self) -> Bool { @pc == @code.size or @completed == @limit }
 
 pub inline fn Interpreter.step(edit self) {
+  proved require not @is_done()
+  claim never panics except [count.overflowed]
+
   instruction = @code[@pc]
   left = @state.registers[instruction.left]
   right = @state.registers[instruction.right]
@@ -32,11 +46,15 @@ pub inline fn Interpreter.step(edit self) {
   }
 
   @state.registers[0] = 0
-  @completed += 1
+  @completed = count.plus(@completed, 1)
 }
 
 pub fn run(program: Program, limit: Size? = none) -> State {
+  claim is_result(program, limit, result)
+  claim never panics except [count.overflowed]
+
   var interpreter = Interpreter.new(program, limit)
   while not interpreter.is_done() { interpreter.step() }
+  prove stops_after(program, limit, interpreter.completed)
   interpreter.state
 }

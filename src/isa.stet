@@ -97,6 +97,9 @@ pub fn Instruction.span(self, right: u64) -> Span {
 
 // Returns the result of a move or of arithmetic, given the values of the two registers.
 pub inline fn Instruction.compute(self, left: u64, right: u64) -> u64 {
+  proved require @opcode.form is :move | :arithmetic
+  claim never panics
+
   operand = @operand(right)
   match @opcode {
     :set => operand
@@ -118,6 +121,9 @@ pub inline fn Instruction.compute(self, left: u64, right: u64) -> u64 {
 
 // Whether a branch is taken, given the values of the two registers.
 pub inline fn Instruction.is_taken(self, left: u64, right: u64) -> Bool {
+  proved require @opcode.form == :branch
+  claim never panics
+
   match @opcode {
     :if_equal => left == right
     :if_not_equal => left != right

@@ -70,3 +70,17 @@ pub fn Memory.write(edit self, span: Span, value: u64) {
 
   for i in 0..span.size { @bytes[span.address_of(i)] = lane(value, i) }
 }
+
+// Returns the memory as a write would leave it.
+pub spec fn Memory.written(self, span: Span, value: u64) -> Memory {
+  opaque
+
+  claim every address: Address {
+    result.bytes[address]
+      == if span.covers(address) { lane(value, span.offset_of(address)) } else { @bytes[address] }
+  }
+
+  var memory = self
+  memory.write(span, value)
+  memory
+}
