@@ -91,7 +91,7 @@ pub fn LoadStoreUnit.set_store_address(
   // This store may cover the one whose value they were waiting for.
   @retry(supplied)
 
-  each_slot(@held_loads & newer, load => {
+  for load in each_slot(@held_loads & newer) {
     edit hold = @holds[load]
     if has(supplied, load) {
       (hold.needed_until, hold.last_supplier) = (cycle, @pcs[store])
@@ -103,7 +103,7 @@ pub fn LoadStoreUnit.set_store_address(
     }
 
     @blockers[load] &= ~only(store)
-  })
+  }
 
   supplied & @read_loads
 }
@@ -161,7 +161,7 @@ fn LoadStoreUnit.retry(edit self, loads: Slots) {
 pub fn LoadStoreUnit.read_ready_loads(edit self, window: Window, memory: Memory) -> Slots {
   loads = replace(edit @ready_loads, 0)
   @held_loads &= ~loads
-  each_slot(loads, load => {
+  for load in each_slot(loads) {
     span = @accesses.spans[load]
     found = @forward_to(window, load, span)
     if found.suppliers & ~@stores_with_value != 0 {
@@ -170,7 +170,7 @@ pub fn LoadStoreUnit.read_ready_loads(edit self, window: Window, memory: Memory)
       @accesses.values[load] = found.over(memory.read(span))
       @read_loads |= only(load)
     }
-  })
+  }
 
   loads & @read_loads
 }

@@ -173,7 +173,7 @@ inline fn Operands.connect(edit self, slot: Slot, source: Source) {
 // Passes a result to the instructions that are waiting for it, and returns them.
 inline fn Operands.deliver(edit self, writer: Slot, value: u64) -> Slots {
   readers = replace(edit @readers[writer], 0)
-  each_slot(readers, reader => { @values[reader] = value })
+  for reader in each_slot(readers) { @values[reader] = value }
   @missing &= ~readers
   readers
 }
@@ -199,7 +199,9 @@ fn Pipeline.start_ready(edit self) {
 fn Pipeline.read_ready_loads(edit self) {
   loads = @unit.read_ready_loads(@window, @state.memory)
   @calendar[(@cycle + read_latency) % calendar_size] |= loads
-  if @is_tracing { each_slot(loads, load => @record_origins(load)) }
+  if @is_tracing {
+    for load in each_slot(loads) { @record_origins(load) }
+  }
 }
 
 // The oldest goes first, since it may cancel the others. A collision takes its store's turn, so the
@@ -260,10 +262,8 @@ fn Pipeline.finish(edit self, slot: Slot) {
 inline fn Pipeline.publish(edit self, slot: Slot, value: u64) {
   @entries[slot].value = value
   _ = @right.deliver(slot, value)
-  each_slot(
-    @left.deliver(slot, value) & @unit.stores(),
-    store => @unit.set_store_value(store, value),
-  )
+  stores = @left.deliver(slot, value) & @unit.stores()
+  for store in each_slot(stores) { @unit.set_store_value(store, value) }
 }
 
 // Whether an instruction that's due is a branch that was guessed wrong.

@@ -17,18 +17,42 @@ pub fn only(slot: Slot) -> Slots {
 
 pub fn has(slots: Slots, slot: Slot) -> Bool { (slots >> slot) & 1 == 1 }
 
-// Visits the slots by number, for work whose order doesn't matter.
-pub inline fn each_slot(slots: Slots, visit: fn(Slot)) {
-  var left = slots
-  while left != 0 {
-    visit(left.trailing_zeros())
-    left &= left - 1
+// Goes through the slots by number, for work whose order doesn't matter.
+pub inline fn each_slot(slots: Slots) -> SlotIterator { SlotIterator { left: slots } }
+
+pub data SlotIterator { left: Slots }
+
+pub SlotIterator is Iterator {
+  inline fn next(edit self) -> Slot? {
+    claim (result is none) == (old @left == 0)
+    claim if result is none { @left == 0 }
+    claim if result is some(slot) {
+      has(old @left, slot) and @left == old @left & ~only(slot)
+    } by bits
+
+    if @left == 0 { return none }
+    slot = @left.trailing_zeros()
+    @left &= @left - 1
+    slot
   }
 }
 
 pub inline fn slots_where(slots: Slots, keep: fn(Slot) -> Bool) -> Slots {
+  claim every slot in 0..slot_count { has(result, slot) == (has(slots, slot) and keep(slot)) }
+
   var kept = u64(0)
-  each_slot(slots, slot => if keep(slot) { kept |= only(slot) })
+  for slot in each_slot(slots) {
+    invariant every other in 0..slot_count {
+      if has(_rest.left, other) {
+        has(slots, other) and not has(kept, other)
+      } else {
+        has(kept, other) == (has(slots, other) and keep(other))
+      }
+    }
+
+    if keep(slot) { kept |= only(slot) }
+  }
+
   kept
 }
 

@@ -10,7 +10,6 @@ test "age follows the ring past its last slot" {
 }
 
 test "each slot of a set is visited once" (slots: Slots) {
-  var visited = List<Int>()
-  each_slot(slots, slot => visited.push(slot))
-  expect visited == List.filled_by(slot_count, slot => slot).filter(slot => has(slots, slot))
+  expect each_slot(slots).map(slot => Int(slot))
+    == List.filled_by(slot_count, slot => slot).filter(slot => has(slots, slot))
 }
