@@ -91,6 +91,13 @@ pub inline fn Accesses.forward(self, window: Window, stores: Slots, load: Span) 
     }
   }
 
+  claim every i in load.size..8 { lane(result.lanes, i) == 0 and lane(result.value, i) == 0 }
+
+  // It names no store that gives the load nothing.
+  claim every slot in 0..slot_count {
+    if has(result.suppliers, slot) { @gives_a_byte(window, stores, slot, load) }
+  }
+
   var found = Forwarded {}, left = stores & @near(load)
   while left != 0 and found.lanes != load.lanes() {
     invariant every slot in 0..slot_count {
@@ -98,6 +105,10 @@ pub inline fn Accesses.forward(self, window: Window, stores: Slots, load: Span) 
     }
 
     invariant every i in 0..load.size { @is_lane_in_hand(window, stores, left, load, found, i) }
+    invariant every i in load.size..8 { lane(found.lanes, i) == 0 and lane(found.value, i) == 0 }
+    invariant every slot in 0..slot_count {
+      if has(found.suppliers, slot) { @gives_a_byte(window, stores, slot, load) }
+    }
 
     slot = window.newest(left)
     spec was_left = left
@@ -158,7 +169,18 @@ inline fn Forwarded.with_older(self, slot: Slot, store: Span, value: u64, load: 
     }
   }
 
-  lanes = overlap(store, load) & ~@lanes
+  claim every i in load.size..8 {
+    lane(result.lanes, i) == lane(@lanes, i) and lane(result.value, i) == lane(@value, i)
+  }
+
+  claim every other in 0..slot_count {
+    if has(result.suppliers, other) and not has(@suppliers, other) {
+      other == slot
+        and any i in 0..load.size { lane(@lanes, i) != 0xff and store.covers(load.address_of(i)) }
+    }
+  }
+
+  lanes = overlap_outside(store, load, @lanes)
   if lanes == 0 { return self }
   Forwarded {
     suppliers: @suppliers | only(slot),
@@ -187,6 +209,21 @@ pub fn overlap(store: Span, load: Span) -> u64 {
   }
 
   align(store.lanes(), store, load) & load.lanes()
+}
+
+// Returns a mask of the load's lanes that the store writes, apart from those that are filled.
+pub inline fn overlap_outside(store: Span, load: Span, filled: u64) -> u64 {
+  claim every i in 0..8 {
+    lane(result, i)
+      == if i < load.size and store.covers(load.address_of(i)) { ~lane(filled, i) } else { 0 }
+  }
+
+  claim (result != 0)
+    == any i in 0..load.size { store.covers(load.address_of(i)) and lane(filled, i) != 0xff }
+
+  lanes = overlap(store, load) & ~filled
+  prove lanes == 0 or any i in 0..8 { lane(lanes, i) != 0 } by bits
+  lanes
 }
 
 // Moves each of a store's lanes to the load's lane for the same address.
@@ -225,7 +262,11 @@ spec fn Accesses.is_newest_writer(
   }
 }
 
-spec fn Accesses.byte_written(self, slot: Slot, address: Address) -> u8 {
+spec fn Accesses.gives_a_byte(self, window: Window, stores: Slots, slot: Slot, load: Span) -> Bool {
+  any i in 0..load.size { @is_newest_writer(window, stores, slot, load.address_of(i)) }
+}
+
+pub spec fn Accesses.byte_written(self, slot: Slot, address: Address) -> u8 {
   offset = @spans[slot].offset_of(address)
   if offset < 8 { lane(@values[slot], offset) } else { 0 }
 }

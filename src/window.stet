@@ -61,7 +61,29 @@ pub data Window { head: Slot = 0, size: Occupancy = 0 }
 type Occupancy = Int where 0 <= it <= slot_count
 
 // Returns how many instructions are ahead of this one.
-pub fn Window.age_rank(self, slot: Slot) -> Slot { (slot - @head) & (slot_count - 1) }
+pub fn Window.age_rank(self, slot: Slot) -> Slot {
+  claim result == if slot >= @head { slot - @head } else { slot + slot_count - @head }
+
+  (slot - @head) & (slot_count - 1)
+}
+
+// Returns the newest of the slots that are older than this one, in a window that starts at `head`.
+pub spec fn newest_before(head: Slot, slots: Slots, slot: Slot) -> Slot? {
+  opaque
+  spec window = Window { head }
+  claim if result is some(found) {
+    has(slots, found) and window.age_rank(found) < window.age_rank(slot)
+  }
+
+  claim every other in 0..slot_count {
+    if has(slots, other) and window.age_rank(other) < window.age_rank(slot) {
+      result is some(found) and window.age_rank(other) <= window.age_rank(found)
+    }
+  }
+
+  older = slots & Window { head }.older_than(slot)
+  if older == 0 { none } else { Window { head }.newest(older) }
+}
 
 pub fn Window.slot_at(self, rank: Int) -> Slot { (@head + rank) & (slot_count - 1) }
 
