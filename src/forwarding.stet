@@ -1,7 +1,7 @@
 // Assembles a load's value from pending stores that overlap it in any way. All eight lanes are
 // handled at once, by masks.
 import ./memory { Address, Memory, Span, lane }
-import ./window { Slot, Slots, Window, has, only, slot_count }
+import ./window { Slot, Slots, Window, has, is_older, newest_before, only, slot_count }
 
 // Memory is divided into blocks of 8 bytes, so an access touches one or two. Far-apart blocks share
 // a bucket.
@@ -35,6 +35,8 @@ pub fn Accesses.new() -> Accesses {
 }
 
 pub fn Accesses.place(edit self, slot: Slot, span: Span) {
+  claim @spans == (old @spans).with_item_at(slot, span) and @values == old @values
+
   @buckets[first_bucket(@spans[slot])] &= ~only(slot)
   @buckets[last_bucket(@spans[slot])] &= ~only(slot)
   @spans[slot] = span
@@ -250,7 +252,7 @@ spec fn Accesses.is_written(self, stores: Slots, address: Address) -> Bool {
   any slot in 0..slot_count { @writes(stores, slot, address) }
 }
 
-spec fn Accesses.is_newest_writer(
+pub spec fn Accesses.is_newest_writer(
   self,
   window: Window,
   stores: Slots,
@@ -262,7 +264,13 @@ spec fn Accesses.is_newest_writer(
   }
 }
 
-spec fn Accesses.gives_a_byte(self, window: Window, stores: Slots, slot: Slot, load: Span) -> Bool {
+pub spec fn Accesses.gives_a_byte(
+  self,
+  window: Window,
+  stores: Slots,
+  slot: Slot,
+  load: Span,
+) -> Bool {
   any i in 0..load.size { @is_newest_writer(window, stores, slot, load.address_of(i)) }
 }
 
@@ -294,4 +302,36 @@ spec fn Accesses.is_lane_in_hand(
       if @writes(stores, slot, address) { has(left, slot) }
     }
   }
+}
+
+// Returns the newest of the stores that come before the load and write the address, if any does.
+pub spec fn newest_writer(
+  spans: [Span; slot_count],
+  stores: Slots,
+  head: Slot,
+  load: Slot,
+  address: Address,
+) -> Slot? {
+  opaque
+
+  claim if result is some(store) {
+    has(stores, store) and spans[store].covers(address) and is_older(head, store, load)
+  }
+
+  claim every other in 0..slot_count {
+    if has(stores, other) and spans[other].covers(address) and is_older(head, other, load) {
+      result is some(store) and not is_older(head, store, other)
+    }
+  }
+
+  var writers = u64(0)
+  for slot in 0..slot_count {
+    invariant every other in 0..slot_count {
+      has(writers, other) == (other < slot and has(stores, other) and spans[other].covers(address))
+    }
+
+    if has(stores, slot) and spans[slot].covers(address) { writers |= only(slot) }
+  }
+
+  newest_before(head, writers, load)
 }

@@ -1,10 +1,12 @@
 // The loads and stores that are in flight. It decides when a load may read, and what it gets.
-import ./forwarding { Accesses, Forwarded, overlap }
+part load_store_rules
+
+import ./forwarding { Accesses, Forwarded, newest_writer, overlap, overlap_outside }
 import ./isa { Pc }
 import ./learned_pairs { LearnedPairs }
-import ./memory { Memory, Span }
+import ./memory { Memory, Span, lane }
 import ./policy { Pair, Policy, Wait }
-import ./window { Slot, Slots, Window, each_slot, has, only, slot_count, slots_where }
+import ./window { Slot, Slots, Window, each_slot, has, is_older, only, slot_count, slots_where }
 
 // How long a load was held for unknown addresses. It needed the wait until the last store that
 // gives it bytes was known, and not after that.
@@ -50,6 +52,14 @@ pub type LoadStoreUnit {
   blockers: [Slots; slot_count] = [u64(0); slot_count],
   holds: [Hold; slot_count] = [Hold {}; slot_count],
 }
+  claim every slot in 0..slot_count {
+    Int(has(@unknown_stores, slot))
+        + Int(has(@known_stores, slot))
+        + Int(has(@held_loads | @ready_loads, slot))
+        + Int(has(@starved_loads, slot))
+        + Int(has(@read_loads, slot))
+      <= 1
+  }
 
 pub fn LoadStoreUnit.new(policy: Policy, take learned: LearnedPairs) -> LoadStoreUnit {
   LoadStoreUnit { policy, learned }
@@ -62,11 +72,17 @@ pub fn LoadStoreUnit.has_read(self, load: Slot) -> Bool { has(@read_loads, load)
 pub fn LoadStoreUnit.add_load(edit self, load: Slot, pc: Pc) { @pcs[load] = pc }
 
 pub fn LoadStoreUnit.add_store(edit self, store: Slot, pc: Pc) {
+  proved require @is_free(store)
+
   @pcs[store] = pc
   @unknown_stores |= only(store)
 }
 
 pub fn LoadStoreUnit.set_store_value(edit self, store: Slot, value: u64) {
+  proved require @is_store(store) and not @has_value(store)
+  claim every slot in 0..slot_count { @is_waiting(slot) == (old self).is_waiting(slot) }
+  claim every head: Slot { @keeps_values(old self, head, @read_loads) }
+
   @accesses.values[store] = value
   @stores_with_value |= only(store)
   @retry(@starved_loads)
@@ -81,6 +97,29 @@ pub fn LoadStoreUnit.set_store_address(
   span: Span,
   cycle: Size,
 ) -> Slots {
+  proved require @is_store(store) and not @is_known(store)
+  claim every slot in 0..slot_count {
+    @is_store(slot) == (old self).is_store(slot)
+      and @is_known(slot) == ((old self).is_known(slot) or slot == store)
+      and @is_waiting(slot) == (old self).is_waiting(slot)
+  }
+
+  claim @accesses.spans == (old @accesses.spans).with_item_at(store, span)
+
+  // A load has read too early just if the store gives it a byte. Any other is still right.
+  claim every load in 0..slot_count {
+    has(result, load) == (@has_read(load) and @supplies(window.head, store, load))
+  }
+
+  claim @keeps_values(old self, window.head, @read_loads & ~result)
+  claim every load in 0..slot_count {
+    every i in 0..8 {
+      if @has_read(load) and @supplier(window.head, load, i) != store {
+        @supplier(window.head, load, i) == (old self).supplier(window.head, load, i)
+      }
+    }
+  }
+
   @accesses.place(store, span)
   @unknown_stores &= ~only(store)
   @known_stores |= only(store)
@@ -91,7 +130,26 @@ pub fn LoadStoreUnit.set_store_address(
   // This store may cover the one whose value they were waiting for.
   @retry(supplied)
 
+  @update_holds(store, newer, supplied, cycle)
+  supplied & @read_loads
+}
+
+// Tells the held loads after a store that its address is known.
+inline fn LoadStoreUnit.update_holds(
+  edit self,
+  store: Slot,
+  newer: Slots,
+  supplied: Slots,
+  cycle: Size,
+) {
+  claim every slot in 0..slot_count { @is_waiting(slot) == (old self).is_waiting(slot) }
+
   for load in each_slot(@held_loads & newer) {
+    invariant every slot in 0..slot_count {
+      @is_waiting(slot) == (old self).is_waiting(slot)
+        and if has(_rest.left, slot) { has(@held_loads, slot) }
+    }
+
     edit hold = @holds[load]
     if has(supplied, load) {
       (hold.needed_until, hold.last_supplier) = (cycle, @pcs[store])
@@ -104,12 +162,12 @@ pub fn LoadStoreUnit.set_store_address(
 
     @blockers[load] &= ~only(store)
   }
-
-  supplied & @read_loads
 }
 
 // Returns the stores that give the load at least one byte, of those that are known by now.
 pub fn LoadStoreUnit.suppliers_of(self, window: Window, load: Slot) -> Slots {
+  claim every store in 0..slot_count { has(result, store) == @supplies(window.head, store, load) }
+
   @forward_to(window, load, @accesses.spans[load]).suppliers
 }
 
@@ -117,16 +175,62 @@ pub fn LoadStoreUnit.note_collision(edit self, pair: Pair) {
   if @policy == :learn { @learned.note_collision(pair) }
 }
 
-// Returns the loads that the store gives a byte to. Overlapping isn't enough, since the stores
-// between the two may cover all of the bytes that they share.
+// Returns the loads that the store gives a byte to.
 fn LoadStoreUnit.supplied_by(self, window: Window, store: Slot, loads: Slots) -> Slots {
-  slots_where(loads & @accesses.near(@accesses.spans[store]), load => {
-    span = @accesses.spans[load]
-    shared_lanes = overlap(@accesses.spans[store], span)
-    if shared_lanes == 0 { return false }
-    between = @known_stores & window.newer_than(store) & window.older_than(load)
-    shared_lanes & ~@accesses.forward(window, between, span).lanes != 0
-  })
+  proved require @is_known(store)
+  claim every load in 0..slot_count {
+    if has(result, load) { has(loads, load) }
+  }
+
+  claim every load in 0..slot_count {
+    if has(loads, load) and is_older(window.head, store, load) {
+      has(result, load) == @supplies(window.head, store, load)
+    }
+  }
+
+  slots_where(
+    loads & @accesses.near(@accesses.spans[store]),
+    load => @gives_a_byte(window, store, load),
+  )
+}
+
+// Overlapping isn't enough, since the stores between the two may cover all of the bytes that they
+// share.
+inline fn LoadStoreUnit.gives_a_byte(self, window: Window, store: Slot, load: Slot) -> Bool {
+  claim if @is_known(store) and is_older(window.head, store, load) {
+    result == @supplies(window.head, store, load)
+  }
+
+  (written, span) = (@accesses.spans[store], @accesses.spans[load])
+  if overlap(written, span) == 0 { return false }
+  between = @known_stores & window.newer_than(store) & window.older_than(load)
+  covered = @accesses.forward(window, between, span).lanes
+  prove every other in 0..slot_count {
+    has(between, other)
+      == (@is_known(other)
+        and is_older(window.head, store, other)
+        and is_older(window.head, other, load))
+  }
+
+  prove every i in 0..span.size {
+    if @supplier(window.head, load, i) is some(other) and has(between, other) {
+      @accesses.is_newest_writer(window, between, other, span.address_of(i))
+        and lane(covered, i) == 0xff
+    }
+  }
+
+  prove every i in 0..span.size {
+    if @supplier(window.head, load, i) == store { lane(covered, i) == 0 }
+  }
+
+  prove every i in 0..span.size {
+    if @is_known(store) and is_older(window.head, store, load) {
+      (@supplier(window.head, load, i) == store)
+        == (written.covers(span.address_of(i)) and lane(covered, i) != 0xff)
+    }
+  }
+
+  overlap_outside(written, span, covered) != 0
 }
 
 pub fn LoadStoreUnit.set_load_address(
@@ -136,6 +240,14 @@ pub fn LoadStoreUnit.set_load_address(
   span: Span,
   cycle: Size,
 ) {
+  proved require @is_free(load)
+  claim every slot in 0..slot_count {
+    @is_waiting(slot) == ((old self).is_waiting(slot) or slot == load)
+  }
+
+  claim @accesses.spans == (old @accesses.spans).with_item_at(load, span)
+  claim @keeps_values(old self, window.head, @read_loads)
+
   @accesses.place(load, span)
   @holds[load] = Hold { since: cycle, needed_until: cycle, until: cycle }
   @blockers[load] = @stores_to_wait_for(@pcs[load], @unknown_stores & window.older_than(load))
@@ -159,24 +271,106 @@ fn LoadStoreUnit.retry(edit self, loads: Slots) {
 
 // Lets every load that can read do so, and returns those that did.
 pub fn LoadStoreUnit.read_ready_loads(edit self, window: Window, memory: Memory) -> Slots {
+  claim every slot in 0..slot_count {
+    if has(result, slot) {
+      (old self).is_waiting(slot)
+        and @has_read(slot)
+        and @has_right_value(window.head, memory, slot)
+    } else {
+      @is_unchanged(old self, slot)
+    }
+  }
+
+  claim @keeps_values(old self, window.head, old @read_loads)
+
   loads = replace(edit @ready_loads, 0)
   @held_loads &= ~loads
   for load in each_slot(loads) {
-    span = @accesses.spans[load]
-    found = @forward_to(window, load, span)
-    if found.suppliers & ~@stores_with_value != 0 {
-      @starved_loads |= only(load)
-    } else {
-      @accesses.values[load] = found.over(memory.read(span))
-      @read_loads |= only(load)
+    invariant every slot in 0..slot_count {
+      if has(_rest.left, slot) {
+        has(loads, slot) and @is_free(slot) and @accesses.values[slot] == old @accesses.values[slot]
+      } else if has(loads & @read_loads, slot) {
+        @has_right_value(window.head, memory, slot)
+      } else {
+        @is_unchanged(old self, slot)
+      }
     }
+
+    invariant @keeps_values(old self, window.head, old @read_loads)
+
+    @try_to_read(window, memory, load)
   }
 
   loads & @read_loads
 }
 
+inline fn LoadStoreUnit.try_to_read(edit self, window: Window, memory: Memory, load: Slot) {
+  proved require @is_free(load)
+  claim if @has_read(load) { @has_right_value(window.head, memory, load) }
+  claim @keeps_values(old self, window.head, old @read_loads)
+
+  span = @accesses.spans[load]
+  found = @forward_to(window, load, span)
+  if found.suppliers & ~@stores_with_value != 0 {
+    @starved_loads |= only(load)
+  } else {
+    value = found.over(memory.read(span))
+    prove every store in 0..slot_count {
+      if has(found.suppliers, store) { @has_value(store) }
+    } by bits
+
+    prove every i in 0..8 { @is_right_byte(window.head, memory, load, i, lane(value, i)) }
+    @accesses.values[load] = value
+    @read_loads |= only(load)
+    prove every i in 0..8 { @has_right_byte(window.head, memory, load, i) }
+  }
+}
+
 inline fn LoadStoreUnit.forward_to(self, window: Window, load: Slot, span: Span) -> Forwarded {
-  @accesses.forward(window, @known_stores & window.older_than(load), span)
+  claim every i in 0..span.size {
+    if newest_writer(@accesses.spans, @known_stores, window.head, load, span.address_of(i))
+        is some(store) {
+      lane(result.lanes, i) == 0xff
+        and has(result.suppliers, store)
+        and lane(result.value, i) == @accesses.byte_written(store, span.address_of(i))
+    } else {
+      lane(result.lanes, i) == 0 and lane(result.value, i) == 0
+    }
+  }
+
+  claim every i in span.size..8 { lane(result.lanes, i) == 0 and lane(result.value, i) == 0 }
+  claim every store in 0..slot_count {
+    if has(result.suppliers, store) {
+      any i in 0..span.size {
+        newest_writer(@accesses.spans, @known_stores, window.head, load, span.address_of(i))
+          == store
+      }
+    }
+  }
+
+  stores = @known_stores & window.older_than(load)
+  prove every store in 0..slot_count {
+    has(stores, store) == (@is_known(store) and is_older(window.head, store, load))
+  }
+
+  prove every store in 0..slot_count {
+    every i in 0..span.size {
+      @accesses.is_newest_writer(window, stores, store, span.address_of(i))
+        == (newest_writer(@accesses.spans, @known_stores, window.head, load, span.address_of(i))
+          == store)
+    }
+  }
+
+  prove every store in 0..slot_count {
+    if @accesses.gives_a_byte(window, stores, store, span) {
+      any i in 0..span.size {
+        newest_writer(@accesses.spans, @known_stores, window.head, load, span.address_of(i))
+          == store
+      }
+    }
+  }
+
+  @accesses.forward(window, stores, span)
 }
 
 // Returns the store that each byte of the load would come from now, or none for memory.
@@ -206,15 +400,37 @@ pub inline fn LoadStoreUnit.retire_load(edit self, load: Slot, on_wait: fn(Wait)
 
 pub fn LoadStoreUnit.commit_store(edit self, store: Slot, edit memory: Memory) {
   require has(@known_stores & @stores_with_value, store)
+  claim memory == (old memory).written(@accesses.spans[store], @accesses.values[store])
+
+  // A load that had bytes from the oldest instruction now has the same bytes from memory.
+  claim every load in 0..slot_count {
+    if @has_read(load) and (old self).has_right_value(store, old memory, load) {
+      @has_right_value((store + 1) % slot_count, memory, load)
+    }
+  }
 
   memory.write(@accesses.spans[store], @accesses.values[store])
   @known_stores &= ~only(store)
   @stores_with_value &= ~only(store)
+  prove every load in 0..slot_count {
+    if @has_read(load) and (old self).has_right_value(store, old memory, load) {
+      @has_right_value((store + 1) % slot_count, memory, load)
+    }
+  } by {
+    commit_keeps_the_value(old self, self, store, old memory, load)
+  }
 }
 
 pub fn LoadStoreUnit.cancel(edit self, slots: Slots) {
   // A canceled store can't be committed or forwarded, and no other store is lost.
   claim @stores() == (old self).stores() & ~slots
+  claim every head: Slot, memory: Memory, load: Slot {
+    if (every slot in 0..slot_count {
+      if has(slots, slot) { is_older(head, load, slot) }
+    }) and (old self).has_right_value(head, memory, load) {
+      @has_right_value(head, memory, load)
+    }
+  }
 
   @unknown_stores &= ~slots
   @known_stores &= ~slots

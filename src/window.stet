@@ -67,24 +67,6 @@ pub fn Window.age_rank(self, slot: Slot) -> Slot {
   (slot - @head) & (slot_count - 1)
 }
 
-// Returns the newest of the slots that are older than this one, in a window that starts at `head`.
-pub spec fn newest_before(head: Slot, slots: Slots, slot: Slot) -> Slot? {
-  opaque
-  spec window = Window { head }
-  claim if result is some(found) {
-    has(slots, found) and window.age_rank(found) < window.age_rank(slot)
-  }
-
-  claim every other in 0..slot_count {
-    if has(slots, other) and window.age_rank(other) < window.age_rank(slot) {
-      result is some(found) and window.age_rank(other) <= window.age_rank(found)
-    }
-  }
-
-  older = slots & Window { head }.older_than(slot)
-  if older == 0 { none } else { Window { head }.newest(older) }
-}
-
 pub fn Window.slot_at(self, rank: Int) -> Slot { (@head + rank) & (slot_count - 1) }
 
 pub fn Window.older_than(self, slot: Slot) -> Slots {
@@ -135,4 +117,24 @@ pub fn Window.truncate(edit self, kept: Size) -> Slots {
 
   @size = kept
   if kept == slot_count { 0 } else { ~@older_than(@slot_at(kept)) }
+}
+
+// Whether one slot comes before another, in a window that starts at `head`.
+pub spec fn is_older(head: Slot, slot: Slot, other: Slot) -> Bool {
+  Window { head }.age_rank(slot) < Window { head }.age_rank(other)
+}
+
+// Returns the newest of the slots that come before this one, if any does.
+pub spec fn newest_before(head: Slot, slots: Slots, slot: Slot) -> Slot? {
+  opaque
+
+  claim if result is some(found) { has(slots, found) and is_older(head, found, slot) }
+  claim every other in 0..slot_count {
+    if has(slots, other) and is_older(head, other, slot) {
+      result is some(found) and not is_older(head, found, other)
+    }
+  }
+
+  older = slots & Window { head }.older_than(slot)
+  if older == 0 { none } else { Window { head }.newest(older) }
 }
