@@ -126,29 +126,34 @@ fn Pipeline.speculate(edit self) {
 
 fn Pipeline.fetch(edit self) {
   for _ in 0..min(@design.width, @design.window - @window.size) {
-    pc = @fetch_pc
-    instruction = @code.get(pc) else return
-    slot = @window.push()
-    form = instruction.opcode.form
-    is_taken = form == :branch and @branches.expects_taken(pc)
-    @entries[slot] = Entry { pc, fetched: @cycle, instruction, is_taken }
-    @fetch_pc = if form == :halt {
-      @code.size
-    } else if is_taken or form == :jump {
-      instruction.constant
-    } else {
-      pc + 1
-    }
+    if @fetch_pc >= @code.size { return }
+    @fetch_one()
+  }
+}
 
-    @left.connect(slot, @source_of(instruction.left))
-    @right.connect(slot, @source_of(instruction.right))
-    if instruction.destination != 0 { @writers[instruction.destination] |= only(slot) }
-    @unstarted |= only(slot)
-    if form == :load { @unit.add_load(slot, pc) }
-    if form == :store {
-      @unit.add_store(slot, pc)
-      if not has(@left.missing, slot) { @unit.set_store_value(slot, @left.values[slot]) }
-    }
+inline fn Pipeline.fetch_one(edit self) {
+  pc = @fetch_pc
+  instruction = @code[pc]
+  slot = @window.push()
+  form = instruction.opcode.form
+  is_taken = form == :branch and @branches.expects_taken(pc)
+  @entries[slot] = Entry { pc, fetched: @cycle, instruction, is_taken }
+  @fetch_pc = if form == :halt {
+    @code.size
+  } else if is_taken or form == :jump {
+    instruction.constant
+  } else {
+    pc + 1
+  }
+
+  @left.connect(slot, @source_of(instruction.left))
+  @right.connect(slot, @source_of(instruction.right))
+  if instruction.destination != 0 { @writers[instruction.destination] |= only(slot) }
+  @unstarted |= only(slot)
+  if form == :load { @unit.add_load(slot, pc) }
+  if form == :store {
+    @unit.add_store(slot, pc)
+    if not has(@left.missing, slot) { @unit.set_store_value(slot, @left.values[slot]) }
   }
 }
 
@@ -191,9 +196,13 @@ fn Pipeline.start_ready(edit self) {
     if ready == 0 { return }
     slot = @window.oldest(ready)
     ready &= ~only(slot)
-    @unstarted &= ~only(slot)
-    @calendar[(@cycle + @entries[slot].instruction.opcode.latency) % calendar_size] |= only(slot)
+    @start(slot)
   }
+}
+
+inline fn Pipeline.start(edit self, slot: Slot) {
+  @unstarted &= ~only(slot)
+  @calendar[(@cycle + @entries[slot].instruction.opcode.latency) % calendar_size] |= only(slot)
 }
 
 fn Pipeline.read_ready_loads(edit self) {
@@ -204,24 +213,26 @@ fn Pipeline.read_ready_loads(edit self) {
   }
 }
 
+fn Pipeline.today(self) -> Int { @cycle % calendar_size }
+
+// Returns what's still to finish in this cycle.
+fn Pipeline.due(self) -> Slots { @calendar[@today()] }
+
 // The oldest goes first, since it may cancel the others. A collision takes its store's turn, so the
 // loads after that store already heed what was learned from it.
 inline fn Pipeline.finish_due(edit self) {
-  today = @cycle % calendar_size
-  collision = @address_stores(@calendar[today])
-  while @calendar[today] != 0 {
-    slot = @window.oldest(@calendar[today])
-    @calendar[today] &= ~only(slot)
+  collision = @judge(@address_stores())
+  while @due() != 0 {
+    slot = @window.oldest(@due())
     @finish(slot)
     if collision is some((load, store)) and store == slot { @redo(load, store) }
   }
 }
 
-// Makes known the addresses of all the stores that are due, and only then judges them, since one
-// may cover another. Returns the load and the store of the cycle's collision, if it has one.
-inline fn Pipeline.address_stores(edit self, due: Slots) -> (Slot, Slot)? {
-  stores = due & @unit.stores()
-  var left = stores, too_early = u64(0)
+// Makes known the addresses of all the stores that are due, and returns the loads that have read
+// too early. They're only judged afterward, since one store may cover another.
+inline fn Pipeline.address_stores(edit self) -> Slots {
+  var left = @due() & @unit.stores(), too_early = u64(0)
   while left != 0 {
     store = @window.oldest(left)
     left &= ~only(store)
@@ -229,38 +240,41 @@ inline fn Pipeline.address_stores(edit self, due: Slots) -> (Slot, Slot)? {
     too_early |= @unit.set_store_address(@window, store, span, @cycle)
   }
 
+  too_early
+}
+
+// Returns the load and the store of the cycle's collision, if it has one.
+inline fn Pipeline.judge(self, too_early: Slots) -> (Slot, Slot)? {
   if too_early == 0 { return none }
   load = @window.oldest(too_early)
 
   // An older branch is about to cancel the load anyway.
-  if slots_where(due & @window.older_than(load), slot => @is_mispredicted(slot)) != 0 {
+  if slots_where(@due() & @window.older_than(load), slot => @is_mispredicted(slot)) != 0 {
     return none
   }
 
-  (load, @window.newest(stores & @unit.suppliers_of(@window, load)))
+  (load, @window.newest(@due() & @unit.suppliers_of(@window, load)))
 }
 
 fn Pipeline.finish(edit self, slot: Slot) {
+  @calendar[@today()] &= ~only(slot)
   instruction = @entries[slot].instruction
   (left, right) = (@left.values[slot], @right.values[slot])
   match instruction.opcode.form {
     :move | :arithmetic => @publish(slot, instruction.compute(left, right))
 
     // A load comes due twice: with its address, and then with its value.
-    :load if not @unit.has_read(slot) => {
+    :load if not @unit.has_read(slot) =>
       @unit.set_load_address(@window, slot, instruction.span(right), @cycle)
-      return
-    }
     :load => @publish(slot, @unit.accesses.values[slot])
-    :branch => if @is_mispredicted(slot) { @correct_branch(slot) }
-    :store | :jump | :halt => {}
+    :branch if @is_mispredicted(slot) => @correct_branch(slot)
+    :branch | :store | :jump | :halt => @finished |= only(slot)
   }
-
-  @finished |= only(slot)
 }
 
 inline fn Pipeline.publish(edit self, slot: Slot, value: u64) {
   @entries[slot].value = value
+  @finished |= only(slot)
   _ = @right.deliver(slot, value)
   stores = @left.deliver(slot, value) & @unit.stores()
   for store in each_slot(stores) { @unit.set_store_value(store, value) }
@@ -275,6 +289,7 @@ inline fn Pipeline.is_mispredicted(self, slot: Slot) -> Bool {
 
 fn Pipeline.correct_branch(edit self, slot: Slot) {
   @entries[slot].is_taken = not @entries[slot].is_taken
+  @finished |= only(slot)
   Entry { pc, instruction, is_taken, .. } = @entries[slot]
   kept = @window.age_rank(slot) + 1
   @tally.mispredictions.add(@window.size - kept)
@@ -315,23 +330,27 @@ fn Pipeline.restart(edit self, kept: Size, pc: Pc, cause: Cause) {
 
 fn Pipeline.retire(edit self) {
   for _ in 0..@design.width {
-    slot = @window.head
-    if not has(@finished, slot) or @retired == @limit { return }
-    Entry { pc, instruction, value, is_taken, .. } = @entries[slot]
-    if @is_tracing { @record(slot, :retired(@effect_of(slot))) }
-    match instruction.opcode.form {
-      :load => @unit.retire_load(slot, wait => @tally.add_wait(wait))
-      :store => @unit.commit_store(slot, edit @state.memory)
-      :branch => @branches.train(pc, is_taken)
-      :move | :arithmetic | :jump | :halt => {}
-    }
-
-    if instruction.destination != 0 { @state.registers[instruction.destination] = value }
-    @writers[instruction.destination] &= ~only(slot)
-    @finished &= ~only(slot)
-    @window.pop_oldest()
-    @retired += 1
+    if not has(@finished, @window.head) or @retired == @limit { return }
+    @retire_oldest()
   }
+}
+
+inline fn Pipeline.retire_oldest(edit self) {
+  slot = @window.head
+  Entry { pc, instruction, value, is_taken, .. } = @entries[slot]
+  if @is_tracing { @record(slot, :retired(@effect_of(slot))) }
+  match instruction.opcode.form {
+    :load => @unit.retire_load(slot, wait => @tally.add_wait(wait))
+    :store => @unit.commit_store(slot, edit @state.memory)
+    :branch => @branches.train(pc, is_taken)
+    :move | :arithmetic | :jump | :halt => {}
+  }
+
+  if instruction.destination != 0 { @state.registers[instruction.destination] = value }
+  @writers[instruction.destination] &= ~only(slot)
+  @finished &= ~only(slot)
+  @window.pop_oldest()
+  @retired += 1
 }
 
 fn Pipeline.number_of(self, slot: Slot) -> Number { @retired + @window.age_rank(slot) }
