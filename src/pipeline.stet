@@ -3,14 +3,18 @@
 // Instructions are fetched in order along the predicted path, execute as soon as they have their
 // operands, and retire in order. Only retiring changes the registers or memory, so canceling an
 // instruction is just forgetting it. Values really flow between instructions, even on a wrong path.
+part pipeline_rules
+
 import ./branch_predictor { BranchPredictor }
 import ./events { Cause, Effect, Event, Fate, Number, Origin }
-import ./isa { Instruction, Pc, Program, Register, State, register_count }
+import ./isa { Form, Instruction, Pc, Program, Register, State, register_count }
 import ./learned_pairs { LearnedPairs, Patience }
 import ./load_store { LoadStoreUnit }
 import ./policy { Pair, Policy }
 import ./tally { Tally }
-import ./window { Slot, Slots, Window, each_slot, has, only, slot_count, slots_where }
+import ./window {
+  Slot, Slots, Window, each_slot, has, is_older, newest_before, only, slot_count, slots_where,
+}
 
 // The cycles from a load's read until its value can be used, whether or not it's forwarded.
 const read_latency = 3
@@ -44,6 +48,7 @@ type Operands {
 }
 
 pub type Pipeline {
+  program: ProofOnly<Program>,
   code: [Instruction],
   design: Design,
   limit: Size?,
@@ -71,6 +76,7 @@ pub type Pipeline {
   origins: Map<Slot, List<Origin>> = Map(),
   events: List<Event> = [],
 }
+  claim @code == @program.code
 
 // With a limit, it stops when that many instructions have retired.
 pub fn Pipeline.new(
@@ -79,7 +85,10 @@ pub fn Pipeline.new(
   design: Design,
   limit: Size? = none,
 ) -> Pipeline {
+  claim result.is_sound()
+
   Pipeline {
+    program: proof_only(program),
     code: program.code,
     design,
     limit,
@@ -94,13 +103,23 @@ pub fn Pipeline.has_ended(self) -> Bool { @window.size == 0 and @fetch_pc == @co
 pub fn Pipeline.is_done(self) -> Bool { @has_ended() or @retired == @limit }
 
 pub fn Pipeline.run(edit self) {
-  while not @is_done() { @step() }
+  proved require @is_sound()
+
+  while not @is_done() {
+    invariant @is_sound()
+
+    @step()
+  }
 }
 
 // Runs it, and passes on each instruction as it retires or is canceled.
 pub fn Pipeline.run_with_trace<E>(edit self, observe: fn(Event) fails E) {
+  proved require @is_sound()
+
   @is_tracing = true
   while not @is_done() {
+    invariant @is_sound()
+
     @step()
     for event in @events { observe(event) }
     @events.clear()
@@ -108,6 +127,9 @@ pub fn Pipeline.run_with_trace<E>(edit self, observe: fn(Event) fails E) {
 }
 
 fn Pipeline.step(edit self) {
+  proved require @is_sound()
+  claim @is_sound()
+
   @retire()
   @speculate()
   @cycle += 1
@@ -115,6 +137,9 @@ fn Pipeline.step(edit self) {
 
 // Does all of a cycle's work on instructions that may yet be canceled.
 fn Pipeline.speculate(edit self) {
+  proved require @is_sound()
+  claim @is_sound()
+
   // None of it reaches the registers or memory.
   claim identical(@state, old @state)
 
@@ -125,13 +150,21 @@ fn Pipeline.speculate(edit self) {
 }
 
 fn Pipeline.fetch(edit self) {
-  for _ in 0..min(@design.width, @design.window - @window.size) {
+  proved require @is_sound()
+  claim @is_sound()
+
+  for fetched in 0..min(@design.width, @design.window - @window.size) {
+    invariant @is_sound() and @window.size == old @window.size + fetched
+
     if @fetch_pc >= @code.size { return }
     @fetch_one()
   }
 }
 
 inline fn Pipeline.fetch_one(edit self) {
+  proved require @is_sound() and @fetch_pc < @code.size and @window.size < slot_count
+  claim @is_sound() and @window.size == old @window.size + 1
+
   pc = @fetch_pc
   instruction = @code[pc]
   slot = @window.push()
@@ -146,6 +179,12 @@ inline fn Pipeline.fetch_one(edit self) {
     pc + 1
   }
 
+  prove every register in 0..register_count {
+    every other in 0..slot_count {
+      if has(@writers[register], other) { is_older(@window.head, other, slot) }
+    }
+  }
+
   @left.connect(slot, @source_of(instruction.left))
   @right.connect(slot, @source_of(instruction.right))
   if instruction.destination != 0 { @writers[instruction.destination] |= only(slot) }
@@ -155,17 +194,73 @@ inline fn Pipeline.fetch_one(edit self) {
     @unit.add_store(slot, pc)
     if not has(@left.missing, slot) { @unit.set_store_value(slot, @left.values[slot]) }
   }
+
+  prove @tracks_writers()
+  prove every side: Side, other: Slot {
+    if (old self).holds(other) { @producer(side, other) == (old self).producer(side, other) }
+  }
+
+  prove every register in 0..register_count {
+    newest_before(@window.head, @writers[register], slot)
+      == newest_before(@window.head, (old @writers)[register], slot)
+  }
+
+  prove @has_operand(:left, slot)
+  prove @has_operand(:right, slot)
+  prove every side: Side, other: Slot { @has_operand(side, other) }
+  prove every side: Side, writer: Slot, other: Slot {
+    if other != slot {
+      @awaits(side, other, writer) == (old self).awaits(side, other, writer)
+    }
+  }
+
+  prove every side: Side, writer: Slot {
+    has(@operands(side).readers[writer], slot) == @awaits(side, slot, writer)
+  }
+
+  prove @has_operands(:left)
+  prove @has_operands(:right)
+  prove @has_valid_stages()
+  prove @has_addressed(0)
+  prove @has_results()
+  prove @has_store_values()
 }
 
 type Source = known(u64) | result_of(Slot)
 
 inline fn Pipeline.source_of(self, register: Register) -> Source {
+  claim every slot in 0..slot_count {
+    if (every other in 0..slot_count {
+      if has(@writers[register], other) { is_older(@window.head, other, slot) }
+    }) {
+      match newest_before(@window.head, @writers[register], slot) {
+        none => result == :known(@state.registers[register])
+        some(writer) => result
+          == if has(@finished, writer) {
+            Source.known(@entries[writer].value)
+          } else {
+            :result_of(writer)
+          }
+      }
+    }
+  }
+
   if @writers[register] == 0 { return :known(@state.registers[register]) }
   writer = @window.newest(@writers[register])
   if has(@finished, writer) { :known(@entries[writer].value) } else { :result_of(writer) }
 }
 
 inline fn Operands.connect(edit self, slot: Slot, source: Source) {
+  claim @missing == if source is :known(_) { old @missing } else { old @missing | only(slot) }
+  claim @values
+    == if source is :known(value) { (old @values).with_item_at(slot, value) } else { old @values }
+  claim every writer in 0..slot_count {
+    every other in 0..slot_count {
+      has(@readers[writer], other)
+        == (has((old @readers)[writer], other) or (other == slot and source == :result_of(writer)))
+    }
+  }
+
   match source {
     :known(value) => @values[slot] = value
     :result_of(writer) => {
@@ -177,22 +272,53 @@ inline fn Operands.connect(edit self, slot: Slot, source: Source) {
 
 // Passes a result to the instructions that are waiting for it, and returns them.
 inline fn Operands.deliver(edit self, writer: Slot, value: u64) -> Slots {
+  claim result == old @readers[writer] and @missing == old @missing & ~result
+  claim @readers == (old @readers).with_item_at(writer, 0)
+  claim every slot in 0..slot_count {
+    @values[slot] == if has(result, slot) { value } else { (old @values)[slot] }
+  }
+
   readers = replace(edit @readers[writer], 0)
-  for reader in each_slot(readers) { @values[reader] = value }
+  for reader in each_slot(readers) {
+    invariant every slot in 0..slot_count {
+      if has(_rest.left, slot) {
+        has(readers, slot)
+      } else {
+        @values[slot] == if has(readers, slot) { value } else { (old @values)[slot] }
+      }
+    }
+
+    @values[reader] = value
+  }
+
   @missing &= ~readers
   readers
 }
 
 fn Operands.cancel(edit self, slots: Slots) {
   @missing &= ~slots
-  for edit readers in @readers { readers &= ~slots }
+  remove_from_each(edit @readers, slots)
+}
+
+inline fn remove_from_each(edit sets: [Slots], slots: Slots) {
+  claim every i in 0..sets.size { sets[i] == (old sets)[i] & ~slots }
+
+  for edit set in sets { set &= ~slots }
 }
 
 // Starts the oldest instructions that have their operands. A store works out its address without
 // waiting for its value.
 fn Pipeline.start_ready(edit self) {
+  proved require @is_sound()
+  claim @is_sound()
+
   var ready = @unstarted & ~@right.missing & (~@left.missing | @unit.stores())
   for _ in 0..@design.width {
+    invariant @is_sound()
+    invariant every slot in 0..slot_count {
+      if has(ready, slot) { @can_start(slot) }
+    }
+
     if ready == 0 { return }
     slot = @window.oldest(ready)
     ready &= ~only(slot)
@@ -201,13 +327,28 @@ fn Pipeline.start_ready(edit self) {
 }
 
 inline fn Pipeline.start(edit self, slot: Slot) {
+  proved require @is_sound() and @can_start(slot)
+  claim @is_sound()
+
   @unstarted &= ~only(slot)
   @calendar[(@cycle + @entries[slot].instruction.opcode.latency) % calendar_size] |= only(slot)
 }
 
 fn Pipeline.read_ready_loads(edit self) {
+  proved require @is_sound()
+  claim @is_sound()
+
   loads = @unit.read_ready_loads(@window, @state.memory)
   @calendar[(@cycle + read_latency) % calendar_size] |= loads
+  prove every day in 0..calendar_size {
+    every slot in 0..slot_count {
+      has(@calendar[day], slot)
+        == (has((old @calendar)[day], slot)
+          or (has(loads, slot) and day == (@cycle + read_latency) % calendar_size))
+    }
+  }
+
+  prove @has_valid_stages()
   if @is_tracing {
     for load in each_slot(loads) { @record_origins(load) }
   }
@@ -221,8 +362,16 @@ fn Pipeline.due(self) -> Slots { @calendar[@today()] }
 // The oldest goes first, since it may cancel the others. A collision takes its store's turn, so the
 // loads after that store already heed what was learned from it.
 inline fn Pipeline.finish_due(edit self) {
+  proved require @is_sound()
+  claim @is_sound()
+
   collision = @judge(@address_stores())
   while @due() != 0 {
+    invariant @is_consistent(@due())
+    invariant if collision is some((load, store)) and has(@due(), store) {
+      @is_collision(load, store)
+    }
+
     slot = @window.oldest(@due())
     @finish(slot)
     if collision is some((load, store)) and store == slot { @redo(load, store) }
@@ -232,8 +381,21 @@ inline fn Pipeline.finish_due(edit self) {
 // Makes known the addresses of all the stores that are due, and returns the loads that have read
 // too early. They're only judged afterward, since one store may cover another.
 inline fn Pipeline.address_stores(edit self) -> Slots {
+  proved require @is_sound()
+  claim @is_consistent(@due())
+  claim every load in 0..slot_count { has(result, load) == @is_too_early(load, @due()) }
+
   var left = @due() & @unit.stores(), too_early = u64(0)
   while left != 0 {
+    invariant @is_consistent(@due() & ~left)
+    invariant every slot in 0..slot_count {
+      if has(left, slot) { has(@due(), slot) and @unit.is_store(slot) }
+    }
+
+    invariant every load in 0..slot_count {
+      has(too_early, load) == @is_too_early(load, @due() & ~left)
+    }
+
     store = @window.oldest(left)
     left &= ~only(store)
     span = @entries[store].instruction.span(@right.values[store])
@@ -245,6 +407,10 @@ inline fn Pipeline.address_stores(edit self) -> Slots {
 
 // Returns the load and the store of the cycle's collision, if it has one.
 inline fn Pipeline.judge(self, too_early: Slots) -> (Slot, Slot)? {
+  proved require @is_consistent(@due())
+  proved require every load in 0..slot_count { has(too_early, load) == @is_too_early(load, @due()) }
+  claim if result is some((load, store)) { has(@due(), store) and @is_collision(load, store) }
+
   if too_early == 0 { return none }
   load = @window.oldest(too_early)
 
@@ -257,6 +423,16 @@ inline fn Pipeline.judge(self, too_early: Slots) -> (Slot, Slot)? {
 }
 
 fn Pipeline.finish(edit self, slot: Slot) {
+  proved require @is_consistent(@due()) and has(@due(), slot)
+  claim @is_consistent(@due())
+  claim @window.head == old @window.head
+  claim @window.size
+    == if (old self).is_mispredicted(slot) { @window.age_rank(slot) + 1 } else { old @window.size }
+  claim every other in 0..slot_count {
+    has(@due(), other) == (has((old self).due(), other) and other != slot and @holds(other))
+      and if has(@due(), other) { @is_mispredicted(other) == (old self).is_mispredicted(other) }
+  }
+
   @calendar[@today()] &= ~only(slot)
   instruction = @entries[slot].instruction
   (left, right) = (@left.values[slot], @right.values[slot])
@@ -273,11 +449,29 @@ fn Pipeline.finish(edit self, slot: Slot) {
 }
 
 inline fn Pipeline.publish(edit self, slot: Slot, value: u64) {
+  proved require @is_consistent(@due())
+    and @is_finishing(slot)
+    and @form(slot) is :move | :arithmetic | :load
+  proved require @is_result(slot, value)
+  claim @is_consistent(@due())
+  claim every other in 0..slot_count {
+    if has(@due(), other) { @is_mispredicted(other) == (old self).is_mispredicted(other) }
+  }
+
   @entries[slot].value = value
   @finished |= only(slot)
   _ = @right.deliver(slot, value)
   stores = @left.deliver(slot, value) & @unit.stores()
-  for store in each_slot(stores) { @unit.set_store_value(store, value) }
+  @unit.set_store_values(stores, value)
+  prove every other in 0..slot_count {
+    if @has_started(other) {
+      @right.values[other] == old @right.values[other]
+        and (@form(other) == :store or @left.values[other] == old @left.values[other])
+    }
+  }
+
+  prove @has_valid_stages()
+  prove @has_results()
 }
 
 // Whether an instruction that's due is a branch that was guessed wrong.
@@ -288,6 +482,17 @@ inline fn Pipeline.is_mispredicted(self, slot: Slot) -> Bool {
 }
 
 fn Pipeline.correct_branch(edit self, slot: Slot) {
+  proved require @is_consistent(@due()) and @is_finishing(slot) and @is_mispredicted(slot)
+  claim @is_consistent(@due())
+  claim @window == Window { head: old @window.head, size: @window.age_rank(slot) + 1 }
+  claim every other in 0..slot_count {
+    has(@due(), other) == (has((old self).due(), other) and @holds(other))
+  }
+
+  claim every other in 0..slot_count {
+    if other != slot { @is_mispredicted(other) == (old self).is_mispredicted(other) }
+  }
+
   @entries[slot].is_taken = not @entries[slot].is_taken
   @finished |= only(slot)
   Entry { pc, instruction, is_taken, .. } = @entries[slot]
@@ -302,6 +507,12 @@ fn Pipeline.correct_branch(edit self, slot: Slot) {
 
 // Cancels a load that collided with a store, and everything after it.
 fn Pipeline.redo(edit self, load: Slot, store: Slot) {
+  proved require @is_consistent(@due()) and @holds(load)
+  claim @is_consistent(@due())
+  claim every other in 0..slot_count {
+    if has(@due(), other) { has((old self).due(), other) }
+  }
+
   pair = Pair { load: @entries[load].pc, store: @entries[store].pc }
   kept = @window.age_rank(load)
   @tally.add_collision(pair, @window.size - kept)
@@ -311,13 +522,24 @@ fn Pipeline.redo(edit self, load: Slot, store: Slot) {
 
 // Cancels all but the oldest `kept` instructions, and goes on fetching from pc.
 fn Pipeline.restart(edit self, kept: Size, pc: Pc, cause: Cause) {
+  proved require kept <= @window.size and @follows_path(kept, pc) and @has_valid_slots(@due())
+  proved require every slot in 0..slot_count {
+    if @holds(slot) { @is_from_code(slot) }
+  }
+
+  claim @is_consistent(@due())
+  claim @window == Window { head: old @window.head, size: kept }
+  claim every slot in 0..slot_count {
+    has(@due(), slot) == (has((old self).due(), slot) and @holds(slot))
+  }
+
   if @is_tracing {
     for rank in kept..@window.size { @record(@window.slot_at(rank), :canceled(cause)) }
   }
 
   canceled = @window.truncate(kept)
-  for edit writers in @writers { writers &= ~canceled }
-  for edit due in @calendar { due &= ~canceled }
+  remove_from_each(edit @writers, canceled)
+  remove_from_each(edit @calendar, canceled)
   @left.cancel(canceled)
   @right.cancel(canceled)
   @tally.canceled_stores += (@unit.stores() & canceled).count_ones()
@@ -326,16 +548,55 @@ fn Pipeline.restart(edit self, kept: Size, pc: Pc, cause: Cause) {
   @finished &= ~canceled
   @fetch_pc = pc
   @fetch_resumes = @cycle + @design.penalty
+  prove every slot in 0..slot_count { @holds(slot) == not has(canceled, slot) }
+  prove every slot in 0..slot_count {
+    if @holds(slot) { (old self).holds(slot) }
+  }
+
+  prove every slot in 0..slot_count {
+    has(@finished, slot) == (has(old @finished, slot) and @holds(slot))
+  }
+
+  prove every slot in 0..slot_count {
+    @unit.is_known(slot) == ((old @unit).is_known(slot) and @holds(slot))
+  }
+
+  prove every day in 0..calendar_size {
+    every slot in 0..slot_count {
+      has(@calendar[day], slot) == (has((old @calendar)[day], slot) and @holds(slot))
+    }
+  }
+
+  prove @tracks_writers()
+  prove every side: Side, slot: Slot {
+    if @holds(slot) { @producer(side, slot) == (old self).producer(side, slot) }
+  }
+
+  prove @has_valid_stages()
+  prove @has_addressed(@due())
+  prove @has_results()
+  prove @has_store_values()
+  prove every side: Side, slot: Slot { @has_operand(side, slot) }
+  prove @has_operands(:left)
+  prove @has_operands(:right)
 }
 
 fn Pipeline.retire(edit self) {
+  proved require @is_sound()
+  claim @is_sound()
+
   for _ in 0..@design.width {
+    invariant @is_sound()
+
     if not has(@finished, @window.head) or @retired == @limit { return }
     @retire_oldest()
   }
 }
 
 inline fn Pipeline.retire_oldest(edit self) {
+  proved require @is_sound() and has(@finished, @window.head)
+  claim @is_sound()
+
   slot = @window.head
   Entry { pc, instruction, value, is_taken, .. } = @entries[slot]
   if @is_tracing { @record(slot, :retired(@effect_of(slot))) }
@@ -351,6 +612,31 @@ inline fn Pipeline.retire_oldest(edit self) {
   @finished &= ~only(slot)
   @window.pop_oldest()
   @retired += 1
+  prove every other in 0..slot_count {
+    @holds(other) == ((old self).holds(other) and other != slot)
+      and (if other != slot { @window.age_rank(other) == (old @window).age_rank(other) - 1 })
+  }
+
+  prove @follows_path(@window.size, @fetch_pc)
+  prove @tracks_writers()
+  prove every side: Side, other: Slot {
+    if @holds(other) {
+      @producer(side, other)
+        == if (old self).producer(side, other) == slot {
+          none
+        } else {
+          (old self).producer(side, other)
+        }
+    }
+  }
+
+  prove @has_valid_stages()
+  prove @has_addressed(0)
+  prove @has_results()
+  prove @has_store_values()
+  prove every side: Side, other: Slot { @has_operand(side, other) }
+  prove @has_operands(:left)
+  prove @has_operands(:right)
 }
 
 fn Pipeline.number_of(self, slot: Slot) -> Number { @retired + @window.age_rank(slot) }
