@@ -2,6 +2,7 @@
 import parallel
 import ./in_order
 import ./isa { Program, State }
+import ./meaning { has_one_result, is_result }
 import ./pipeline { Design, Pipeline }
 import ./policy { Policy }
 import ./tally { Tally }
@@ -17,8 +18,19 @@ pub data Run {
 
 // Returns a run for each policy, in the order of `Policy.all`.
 pub fn compare(program: Program, design: Design, limit: Size?) -> List<Run> {
+  // The spec's third rule.
+  claim result.size == Policy.all.size
+  claim every i in 0..result.size {
+    result[i].policy == Policy.all[i] and result[i].state == result[0].state
+  }
+
+  claim every run in result { is_result(program, limit, run.state) }
+
   runs = parallel.map(Policy.all, policy => run_policy(program, policy, design, limit))
   expected = in_order.run(program, limit)
+  prove every run in runs { run.state == expected } by {
+    has_one_result(program, limit, run.state, expected)
+  }
 
   // Timings that come with a wrong answer are worthless, so they're never reported.
   for run in runs {
@@ -29,6 +41,8 @@ pub fn compare(program: Program, design: Design, limit: Size?) -> List<Run> {
 }
 
 fn run_policy(program: Program, policy: Policy, design: Design, limit: Size?) -> Run {
+  claim result.policy == policy and is_result(program, limit, result.state)
+
   var pipeline = Pipeline.new(program, policy, design, limit)
   pipeline.run()
   Run {

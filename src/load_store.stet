@@ -4,7 +4,7 @@ part load_store_rules
 import ./forwarding { Accesses, Forwarded, newest_writer, overlap, overlap_outside }
 import ./isa { Pc }
 import ./learned_pairs { LearnedPairs }
-import ./memory { Memory, Span, lane }
+import ./memory { Memory, Span, lane, same_lanes_are_equal }
 import ./policy { Pair, Policy, Wait }
 import ./window { Slot, Slots, Window, each_slot, has, is_older, only, slot_count, slots_where }
 
@@ -80,6 +80,8 @@ pub fn LoadStoreUnit.add_store(edit self, store: Slot, pc: Pc) {
 
 pub fn LoadStoreUnit.set_store_value(edit self, store: Slot, value: u64) {
   proved require @is_store(store) and not @has_value(store)
+  claim @accesses.values == (old @accesses.values).with_item_at(store, value)
+  claim @stores_with_value == old @stores_with_value | only(store)
   claim every slot in 0..slot_count { @is_waiting(slot) == (old self).is_waiting(slot) }
   claim every head: Slot { @keeps_values(old self, head, @read_loads) }
 

@@ -147,3 +147,40 @@ proof fn commit_keeps_the_value(
 
   prove every i in 0..8 { now.has_right_byte(head, written, load, i) }
 }
+
+// When anything but a store retires, the loads after it are left as they were.
+pub proof fn retiring_keeps_the_value(
+  before: LoadStoreUnit,
+  now: LoadStoreUnit,
+  head: Slot,
+  memory: Memory,
+  load: Slot,
+) {
+  require not before.is_known(head) and load != head and before.has_right_value(head, memory, load)
+  require now.accesses == before.accesses
+  require every slot in 0..slot_count {
+    now.is_known(slot) == before.is_known(slot) and now.has_value(slot) == before.has_value(slot)
+  }
+
+  claim now.has_right_value((head + 1) % slot_count, memory, load)
+
+  prove every i in 0..8 { before.has_right_byte(head, memory, load, i) }
+  prove every i in 0..8 {
+    now.supplier((head + 1) % slot_count, load, i) == before.supplier(head, load, i)
+  }
+
+  prove every i in 0..8 { now.has_right_byte((head + 1) % slot_count, memory, load, i) }
+}
+
+// By the time that a load is the oldest, every store before it has reached memory.
+pub proof fn oldest_load_reads_memory(unit: LoadStoreUnit, memory: Memory, load: Slot) {
+  require unit.has_right_value(load, memory, load)
+  claim unit.accesses.values[load] == memory.read(unit.accesses.spans[load])
+
+  prove every i in 0..8 { unit.has_right_byte(load, memory, load, i) }
+  prove every i in 0..8 {
+    lane(unit.accesses.values[load], i) == lane(memory.read(unit.accesses.spans[load]), i)
+  }
+
+  same_lanes_are_equal(unit.accesses.values[load], memory.read(unit.accesses.spans[load]))
+}

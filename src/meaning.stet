@@ -1,6 +1,6 @@
 // What a program means, for claims. This is never run, and is separate from the code that is.
 import ./isa { Instruction, Program, State }
-import ./memory { Address, lane }
+import ./memory { Address, Span, lane }
 
 pub spec data Machine { state: State, pc: Int }
 
@@ -79,6 +79,39 @@ pub spec fn newest_byte(program: Program, number: Int, address: Address) -> u8 {
   byte_stored(program, number - 1, address) else newest_byte(program, number - 1, address)
 }
 
-pub proof fn memory_has_the_newest_bytes(program: Program, number: Int, address: Address) {
+proof fn memory_has_the_newest_bytes(program: Program, number: Int, address: Address) {
   claim after(program, number).state.memory.bytes[address] == newest_byte(program, number, address)
+}
+
+// Returns the bytes that the run's instruction of this number touches, if it's a load.
+pub spec fn span_loaded(program: Program, number: Int) -> Span? {
+  Machine { state, pc } = after(program, number)
+  instruction = try program.code.get(pc)
+  if instruction.opcode.form == :load {
+    instruction.span(state.registers[instruction.right])
+  } else {
+    none
+  }
+}
+
+// Whether the run's instruction of this number is a load, and this is the value that it should get.
+pub spec fn has_newest_bytes(program: Program, number: Int, value: u64) -> Bool {
+  opaque
+  span = span_loaded(program, number) else return false
+  every i in 0..8 {
+    lane(value, i)
+      == if i < span.size { newest_byte(program, number, span.address_of(i)) } else { 0 }
+  }
+}
+
+pub proof fn loads_have_the_newest_bytes(program: Program, number: Int) {
+  claim if span_loaded(program, number) is some(span) {
+    has_newest_bytes(program, number, after(program, number).state.memory.read(span))
+  }
+
+  prove every address: Address {
+    after(program, number).state.memory.bytes[address] == newest_byte(program, number, address)
+  } by {
+    memory_has_the_newest_bytes(program, number, address)
+  }
 }

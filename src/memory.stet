@@ -33,6 +33,10 @@ pub fn lane(word: u64, i: Int) -> u8 {
   u8.wrap(word >> (8 * i))
 }
 
+pub proof fn same_lanes_are_equal(one: u64, other: u64) {
+  claim if every i in 0..8 { lane(one, i) == lane(other, i) } { one == other } by bits
+}
+
 pub type Memory { pub readonly bytes: List<u8> } where bytes.size == memory_size
 
 // The contents go at address 0, and the rest is zero.

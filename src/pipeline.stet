@@ -3,17 +3,22 @@
 // Instructions are fetched in order along the predicted path, execute as soon as they have their
 // operands, and retire in order. Only retiring changes the registers or memory, so canceling an
 // instruction is just forgetting it. Values really flow between instructions, even on a wrong path.
-part pipeline_rules
+part pipeline_rules, pipeline_lemmas
 
 import ./branch_predictor { BranchPredictor }
 import ./events { Cause, Effect, Event, Fate, Number, Origin }
 import ./isa { Form, Instruction, Pc, Program, Register, State, register_count }
 import ./learned_pairs { LearnedPairs, Patience }
-import ./load_store { LoadStoreUnit }
+import ./load_store { LoadStoreUnit, oldest_load_reads_memory, retiring_keeps_the_value }
+import ./meaning {
+  Machine, after, can_reach, has_newest_bytes, is_result, loads_have_the_newest_bytes, next,
+  stops_after,
+}
 import ./policy { Pair, Policy }
 import ./tally { Tally }
 import ./window {
   Slot, Slots, Window, each_slot, has, is_older, newest_before, only, slot_count, slots_where,
+  newer_slots_are_ignored, the_oldest_slot_leaves,
 }
 
 // The cycles from a load's read until its value can be used, whether or not it's forwarded.
@@ -48,10 +53,10 @@ type Operands {
 }
 
 pub type Pipeline {
-  program: ProofOnly<Program>,
+  pub readonly program: ProofOnly<Program>,
   code: [Instruction],
   design: Design,
-  limit: Size?,
+  pub readonly limit: Size?,
   pub readonly state: State,
   pub readonly cycle: Size = 0,
   pub readonly retired: Size = 0,
@@ -76,7 +81,11 @@ pub type Pipeline {
   origins: Map<Slot, List<Origin>> = Map(),
   events: List<Event> = [],
 }
-  claim @code == @program.code
+  // The registers and memory are always those of running the retired instructions in order. So
+  // nothing that's canceled ever reaches them.
+  claim @state == after(@program, @retired).state
+  claim can_reach(@program, @limit, @retired)
+  claim @code == @program.code and @state.registers[0] == 0
 
 // With a limit, it stops when that many instructions have retired.
 pub fn Pipeline.new(
@@ -85,7 +94,7 @@ pub fn Pipeline.new(
   design: Design,
   limit: Size? = none,
 ) -> Pipeline {
-  claim result.is_sound()
+  claim result.is_sound() and result.program == program and result.limit == limit
 
   Pipeline {
     program: proof_only(program),
@@ -104,17 +113,21 @@ pub fn Pipeline.is_done(self) -> Bool { @has_ended() or @retired == @limit }
 
 pub fn Pipeline.run(edit self) {
   proved require @is_sound()
+  claim is_result(@program, @limit, @state)
 
   while not @is_done() {
     invariant @is_sound()
 
     @step()
   }
+
+  prove stops_after(@program, @limit, @retired)
 }
 
 // Runs it, and passes on each instruction as it retires or is canceled.
 pub fn Pipeline.run_with_trace<E>(edit self, observe: fn(Event) fails E) {
   proved require @is_sound()
+  claim if succeeds { is_result(@program, @limit, @state) }
 
   @is_tracing = true
   while not @is_done() {
@@ -124,6 +137,8 @@ pub fn Pipeline.run_with_trace<E>(edit self, observe: fn(Event) fails E) {
     for event in @events { observe(event) }
     @events.clear()
   }
+
+  prove stops_after(@program, @limit, @retired)
 }
 
 fn Pipeline.step(edit self) {
@@ -195,35 +210,23 @@ inline fn Pipeline.fetch_one(edit self) {
     if not has(@left.missing, slot) { @unit.set_store_value(slot, @left.values[slot]) }
   }
 
-  prove @tracks_writers()
-  prove every side: Side, other: Slot {
-    if (old self).holds(other) { @producer(side, other) == (old self).producer(side, other) }
-  }
-
   prove every register in 0..register_count {
     newest_before(@window.head, @writers[register], slot)
       == newest_before(@window.head, (old @writers)[register], slot)
   }
 
-  prove @has_operand(:left, slot)
-  prove @has_operand(:right, slot)
-  prove every side: Side, other: Slot { @has_operand(side, other) }
-  prove every side: Side, writer: Slot, other: Slot {
-    if other != slot {
-      @awaits(side, other, writer) == (old self).awaits(side, other, writer)
-    }
+  prove @tracks_writers()
+  prove @has_operands(:left) by { fetching_keeps_operands(old self, self, :left, slot) }
+  prove @has_operands(:right) by { fetching_keeps_operands(old self, self, :right, slot) }
+  prove @follows_path(@window.size, @fetch_pc) by {
+    fetching_follows_the_path(old self, self, slot)
   }
 
-  prove every side: Side, writer: Slot {
-    has(@operands(side).readers[writer], slot) == @awaits(side, slot, writer)
-  }
-
-  prove @has_operands(:left)
-  prove @has_operands(:right)
   prove @has_valid_stages()
   prove @has_addressed(0)
   prove @has_results()
   prove @has_store_values()
+  prove @has_right_loads()
 }
 
 type Source = known(u64) | result_of(Slot)
@@ -367,7 +370,7 @@ inline fn Pipeline.finish_due(edit self) {
 
   collision = @judge(@address_stores())
   while @due() != 0 {
-    invariant @is_consistent(@due())
+    invariant @is_consistent(@due()) and @will_cancel_wrong_loads(collision)
     invariant if collision is some((load, store)) and has(@due(), store) {
       @is_collision(load, store)
     }
@@ -383,11 +386,19 @@ inline fn Pipeline.finish_due(edit self) {
 inline fn Pipeline.address_stores(edit self) -> Slots {
   proved require @is_sound()
   claim @is_consistent(@due())
+  claim every load in 0..slot_count {
+    if @unit.has_read(load) and not has(result, load) { @is_right(load) }
+  }
+
   claim every load in 0..slot_count { has(result, load) == @is_too_early(load, @due()) }
 
   var left = @due() & @unit.stores(), too_early = u64(0)
   while left != 0 {
     invariant @is_consistent(@due() & ~left)
+    invariant every load in 0..slot_count {
+      if @unit.has_read(load) and not has(too_early, load) { @is_right(load) }
+    }
+
     invariant every slot in 0..slot_count {
       if has(left, slot) { has(@due(), slot) and @unit.is_store(slot) }
     }
@@ -409,6 +420,11 @@ inline fn Pipeline.address_stores(edit self) -> Slots {
 inline fn Pipeline.judge(self, too_early: Slots) -> (Slot, Slot)? {
   proved require @is_consistent(@due())
   proved require every load in 0..slot_count { has(too_early, load) == @is_too_early(load, @due()) }
+  proved require every load in 0..slot_count {
+    if @unit.has_read(load) and not has(too_early, load) { @is_right(load) }
+  }
+
+  claim @will_cancel_wrong_loads(result)
   claim if result is some((load, store)) { has(@due(), store) and @is_collision(load, store) }
 
   if too_early == 0 { return none }
@@ -424,7 +440,7 @@ inline fn Pipeline.judge(self, too_early: Slots) -> (Slot, Slot)? {
 
 fn Pipeline.finish(edit self, slot: Slot) {
   proved require @is_consistent(@due()) and has(@due(), slot)
-  claim @is_consistent(@due())
+  claim @is_consistent(@due()) and @keeps_loads(old self)
   claim @window.head == old @window.head
   claim @window.size
     == if (old self).is_mispredicted(slot) { @window.age_rank(slot) + 1 } else { old @window.size }
@@ -434,30 +450,64 @@ fn Pipeline.finish(edit self, slot: Slot) {
   }
 
   @calendar[@today()] &= ~only(slot)
+  prove @is_finishing(slot) and @has_valid_stages()
+  prove @follows_path(@window.size, @fetch_pc) by {
+    unfold (old self).follows_path(@window.size, @fetch_pc)
+  }
+
+  prove @has_operands(:left) by { unfold (old self).has_operands(:left) }
+  prove @has_operands(:right) by { unfold (old self).has_operands(:right) }
   instruction = @entries[slot].instruction
   (left, right) = (@left.values[slot], @right.values[slot])
   match instruction.opcode.form {
     :move | :arithmetic => @publish(slot, instruction.compute(left, right))
 
     // A load comes due twice: with its address, and then with its value.
-    :load if not @unit.has_read(slot) =>
-      @unit.set_load_address(@window, slot, instruction.span(right), @cycle)
+    :load if not @unit.has_read(slot) => @address_load(slot)
     :load => @publish(slot, @unit.accesses.values[slot])
     :branch if @is_mispredicted(slot) => @correct_branch(slot)
-    :branch | :store | :jump | :halt => @finished |= only(slot)
+    :branch | :store | :jump | :halt => @complete(slot)
   }
+}
+
+inline fn Pipeline.address_load(edit self, load: Slot) {
+  proved require @is_consistent(@due())
+    and @is_finishing(load)
+    and @form(load) == :load
+    and not @unit.has_read(load)
+  claim @is_consistent(@due()) and @keeps_loads(old self)
+
+  @unit.set_load_address(
+    @window,
+    load,
+    @entries[load].instruction.span(@right.values[load]),
+    @cycle,
+  )
+}
+
+// Finishes an instruction that has no result to pass on.
+inline fn Pipeline.complete(edit self, slot: Slot) {
+  proved require @is_consistent(@due() | only(slot)) and @is_finishing(slot)
+  proved require @form(slot) is :branch | :store | :jump | :halt and not @is_mispredicted(slot)
+  claim @is_consistent(@due()) and @finished == old @finished | only(slot)
+
+  @finished |= only(slot)
+  prove @has_operands(:left) by { unfold (old self).has_operands(:left) }
+  prove @has_operands(:right) by { unfold (old self).has_operands(:right) }
 }
 
 inline fn Pipeline.publish(edit self, slot: Slot, value: u64) {
   proved require @is_consistent(@due())
     and @is_finishing(slot)
     and @form(slot) is :move | :arithmetic | :load
-  proved require @is_result(slot, value)
-  claim @is_consistent(@due())
+  proved require @is_value_of(slot, value)
+  claim @is_consistent(@due()) and @keeps_loads(old self)
   claim every other in 0..slot_count {
     if has(@due(), other) { @is_mispredicted(other) == (old self).is_mispredicted(other) }
   }
 
+  proof unfold @has_operands(:left)
+  proof unfold @has_operands(:right)
   @entries[slot].value = value
   @finished |= only(slot)
   _ = @right.deliver(slot, value)
@@ -472,6 +522,13 @@ inline fn Pipeline.publish(edit self, slot: Slot, value: u64) {
 
   prove @has_valid_stages()
   prove @has_results()
+  prove @follows_path(@window.size, @fetch_pc) by {
+    unfold (old self).follows_path(@window.size, @fetch_pc)
+  }
+
+  prove @has_operands(:left)
+  prove @has_operands(:right)
+  prove @has_store_values()
 }
 
 // Whether an instruction that's due is a branch that was guessed wrong.
@@ -483,7 +540,7 @@ inline fn Pipeline.is_mispredicted(self, slot: Slot) -> Bool {
 
 fn Pipeline.correct_branch(edit self, slot: Slot) {
   proved require @is_consistent(@due()) and @is_finishing(slot) and @is_mispredicted(slot)
-  claim @is_consistent(@due())
+  claim @is_consistent(@due()) and @keeps_loads(old self)
   claim @window == Window { head: old @window.head, size: @window.age_rank(slot) + 1 }
   claim every other in 0..slot_count {
     has(@due(), other) == (has((old self).due(), other) and @holds(other))
@@ -508,9 +565,10 @@ fn Pipeline.correct_branch(edit self, slot: Slot) {
 // Cancels a load that collided with a store, and everything after it.
 fn Pipeline.redo(edit self, load: Slot, store: Slot) {
   proved require @is_consistent(@due()) and @holds(load)
-  claim @is_consistent(@due())
+  claim @is_consistent(@due()) and @keeps_loads(old self)
+  claim @window == Window { head: old @window.head, size: @window.age_rank(load) }
   claim every other in 0..slot_count {
-    if has(@due(), other) { has((old self).due(), other) }
+    has(@due(), other) == (has((old self).due(), other) and @holds(other))
   }
 
   pair = Pair { load: @entries[load].pc, store: @entries[store].pc }
@@ -527,7 +585,7 @@ fn Pipeline.restart(edit self, kept: Size, pc: Pc, cause: Cause) {
     if @holds(slot) { @is_from_code(slot) }
   }
 
-  claim @is_consistent(@due())
+  claim @is_consistent(@due()) and @keeps_loads(old self)
   claim @window == Window { head: old @window.head, size: kept }
   claim every slot in 0..slot_count {
     has(@due(), slot) == (has((old self).due(), slot) and @holds(slot))
@@ -594,11 +652,18 @@ fn Pipeline.retire(edit self) {
 }
 
 inline fn Pipeline.retire_oldest(edit self) {
-  proved require @is_sound() and has(@finished, @window.head)
+  proved require @is_sound() and has(@finished, @window.head) and @retired != @limit
   claim @is_sound()
+
+  // The spec's first rule.
+  claim if old @form(@window.head) == :load {
+    has_newest_bytes(@program, old @retired, old @entries[@window.head].value)
+  }
 
   slot = @window.head
   Entry { pc, instruction, value, is_taken, .. } = @entries[slot]
+  proof the_oldest_runs_in_order(self, slot)
+  proof loads_have_the_newest_bytes(@program, @retired)
   if @is_tracing { @record(slot, :retired(@effect_of(slot))) }
   match instruction.opcode.form {
     :load => @unit.retire_load(slot, wait => @tally.add_wait(wait))
@@ -612,31 +677,30 @@ inline fn Pipeline.retire_oldest(edit self) {
   @finished &= ~only(slot)
   @window.pop_oldest()
   @retired += 1
-  prove every other in 0..slot_count {
-    @holds(other) == ((old self).holds(other) and other != slot)
-      and (if other != slot { @window.age_rank(other) == (old @window).age_rank(other) - 1 })
+  prove @state == after(@program, @retired).state
+  prove every load in 0..slot_count {
+    if @unit.has_read(load) { @is_right(load) }
+  } by {
+    if instruction.opcode.form != :store {
+      retiring_keeps_the_value(old @unit, @unit, slot, @state.memory, load)
+    }
   }
 
-  prove @follows_path(@window.size, @fetch_pc)
+  prove every other in 0..slot_count {
+    @holds(other) == ((old self).holds(other) and other != slot)
+  }
+
   prove @tracks_writers()
-  prove every side: Side, other: Slot {
-    if @holds(other) {
-      @producer(side, other)
-        == if (old self).producer(side, other) == slot {
-          none
-        } else {
-          (old self).producer(side, other)
-        }
-    }
+  prove @has_operands(:left) by { retiring_keeps_operands(old self, self, :left, slot) }
+  prove @has_operands(:right) by { retiring_keeps_operands(old self, self, :right, slot) }
+  prove @follows_path(@window.size, @fetch_pc) by {
+    retiring_follows_the_path(old self, self, slot)
   }
 
   prove @has_valid_stages()
   prove @has_addressed(0)
   prove @has_results()
   prove @has_store_values()
-  prove every side: Side, other: Slot { @has_operand(side, other) }
-  prove @has_operands(:left)
-  prove @has_operands(:right)
 }
 
 fn Pipeline.number_of(self, slot: Slot) -> Number { @retired + @window.age_rank(slot) }

@@ -6,7 +6,7 @@
 part of pipeline
 
 // This holds between the parts of a cycle.
-pub spec fn Pipeline.is_sound(self) -> Bool { @is_consistent(0) }
+pub spec fn Pipeline.is_sound(self) -> Bool { @is_consistent(0) and @has_right_loads() }
 
 // During a cycle, the stores that are due have their addresses before they finish.
 spec fn Pipeline.is_consistent(self, addressed: Slots) -> Bool {
@@ -27,15 +27,17 @@ spec fn Pipeline.holds(self, slot: Slot) -> Bool { @window.age_rank(slot) < @win
 
 spec fn Pipeline.form(self, slot: Slot) -> Form { @entries[slot].instruction.opcode.form }
 
-// The first `count` instructions are the program's, each follows from the one before it as far as
-// is known, and `next` would follow the last.
-spec fn Pipeline.follows_path(self, count: Int, next: Int) -> Bool {
-  0 <= next <= @code.size
+// The first `count` instructions are the program's. The oldest is the next in order, each other
+// follows from the one before it as far as is known, and `then` would follow the last.
+spec fn Pipeline.follows_path(self, count: Int, then: Int) -> Bool {
+  opaque
+  0 <= then <= @code.size
+    and (if count == 0 { then } else { @entries[@window.head].pc }) == after(@program, @retired).pc
     and (every slot in 0..slot_count {
       if @window.age_rank(slot) < count { @is_from_code(slot) }
     })
     and (every slot in 0..slot_count {
-      if @window.age_rank(slot) == count - 1 { @pc_after(slot) == next }
+      if @window.age_rank(slot) == count - 1 { @pc_after(slot) == then }
     })
     and every slot in 0..slot_count {
       every later in 0..slot_count {
@@ -132,6 +134,7 @@ spec fn Pipeline.awaits(self, side: Side, slot: Slot, writer: Slot) -> Bool {
 
 // An operand is its producer's result once there is one, or the register if there's no producer.
 spec fn Pipeline.has_operands(self, side: Side) -> Bool {
+  opaque
   (every slot in 0..slot_count { @has_operand(side, slot) }) and every writer in 0..slot_count {
     every slot in 0..slot_count {
       has(@operands(side).readers[writer], slot) == @awaits(side, slot, writer)
@@ -154,14 +157,14 @@ spec fn Pipeline.has_operand(self, side: Side, slot: Slot) -> Bool {
 // Whatever an instruction has worked out so far follows from its operands.
 spec fn Pipeline.has_results(self) -> Bool {
   every slot in 0..slot_count {
-    (if has(@finished, slot) { @is_result(slot, @entries[slot].value) })
+    (if has(@finished, slot) { @is_value_of(slot, @entries[slot].value) })
       and if @unit.is_known(slot) or @unit.is_waiting(slot) or @unit.has_read(slot) {
         @unit.accesses.spans[slot] == @entries[slot].instruction.span(@right.values[slot])
       }
   }
 }
 
-spec fn Pipeline.is_result(self, slot: Slot, value: u64) -> Bool {
+spec fn Pipeline.is_value_of(self, slot: Slot, value: u64) -> Bool {
   Entry { instruction, is_taken, .. } = @entries[slot]
   (left, right) = (@left.values[slot], @right.values[slot])
   match instruction.opcode.form {
@@ -173,10 +176,12 @@ spec fn Pipeline.is_result(self, slot: Slot, value: u64) -> Bool {
 }
 
 spec fn Pipeline.has_store_values(self) -> Bool {
-  every slot in 0..slot_count {
-    @unit.has_value(slot) == (@unit.is_store(slot) and not has(@left.missing, slot))
-      and if @unit.has_value(slot) { @unit.accesses.values[slot] == @left.values[slot] }
-  }
+  every slot in 0..slot_count { @has_store_value(slot) }
+}
+
+spec fn Pipeline.has_store_value(self, slot: Slot) -> Bool {
+  @unit.has_value(slot) == (@unit.is_store(slot) and not has(@left.missing, slot))
+    and if @unit.has_value(slot) { @unit.accesses.values[slot] == @left.values[slot] }
 }
 
 spec fn Pipeline.can_start(self, slot: Slot) -> Bool {
@@ -204,5 +209,38 @@ spec fn Pipeline.is_too_early(self, load: Slot, stores: Slots) -> Bool {
 spec fn Pipeline.is_collision(self, load: Slot, store: Slot) -> Bool {
   @holds(load) and is_older(@window.head, store, load) and every slot in 0..slot_count {
     if has(@due(), slot) and is_older(@window.head, slot, load) { not @is_mispredicted(slot) }
+  }
+}
+
+spec fn Pipeline.is_right(self, load: Slot) -> Bool {
+  @unit.has_right_value(@window.head, @state.memory, load)
+}
+
+spec fn Pipeline.has_right_loads(self) -> Bool {
+  every load in 0..slot_count {
+    if @unit.has_read(load) { @is_right(load) }
+  }
+}
+
+// Whether every load that's wrong will be canceled in this cycle, by the collision or by a branch.
+spec fn Pipeline.will_cancel_wrong_loads(self, collision: (Slot, Slot)?) -> Bool {
+  every slot in 0..slot_count {
+    if @unit.has_read(slot) and not @is_right(slot) {
+      (collision is some((load, store))
+          and has(@due(), store)
+          and not is_older(@window.head, slot, load))
+        or any branch in 0..slot_count {
+          has(@due(), branch) and @is_mispredicted(branch) and is_older(@window.head, branch, slot)
+        }
+    }
+  }
+}
+
+// Whether a change has left each load that has read as right as it was.
+spec fn Pipeline.keeps_loads(self, before: Pipeline) -> Bool {
+  every load in 0..slot_count {
+    if @unit.has_read(load) {
+      before.unit.has_read(load) and (@is_right(load) or not before.is_right(load))
+    }
   }
 }

@@ -138,3 +138,19 @@ pub spec fn newest_before(head: Slot, slots: Slots, slot: Slot) -> Slot? {
   older = slots & Window { head }.older_than(slot)
   if older == 0 { none } else { Window { head }.newest(older) }
 }
+
+pub proof fn newer_slots_are_ignored(head: Slot, before: Slots, now: Slots, slot: Slot) {
+  require every other in 0..slot_count {
+    if is_older(head, other, slot) { has(now, other) == has(before, other) }
+  }
+
+  claim newest_before(head, now, slot) == newest_before(head, before, slot)
+}
+
+pub proof fn the_oldest_slot_leaves(head: Slot, before: Slots, now: Slots, slot: Slot) {
+  require slot != head
+    and every other in 0..slot_count { has(now, other) == (has(before, other) and other != head) }
+
+  spec was = newest_before(head, before, slot)
+  claim newest_before((head + 1) % slot_count, now, slot) == if was == head { none } else { was }
+}

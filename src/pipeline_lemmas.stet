@@ -1,0 +1,191 @@
+// Why fetching and retiring keep the pipeline's rules. The other changes need no lemmas.
+part of pipeline
+
+// Whether the window has one more instruction, in this slot.
+spec fn has_fetched(before: Pipeline, now: Pipeline, slot: Slot) -> Bool {
+  now.window.head == before.window.head
+    and now.window.size == before.window.size + 1
+    and now.window.age_rank(slot) == before.window.size
+    and now.entries == before.entries.with_item_at(slot, now.entries[slot])
+    and now.program == before.program
+    and now.retired == before.retired
+}
+
+proof fn fetching_follows_the_path(before: Pipeline, now: Pipeline, slot: Slot) {
+  require has_fetched(before, now, slot)
+    and before.follows_path(before.window.size, before.fetch_pc)
+  require now.entries[slot].pc == before.fetch_pc
+    and now.is_from_code(slot)
+    and now.pc_after(slot) == now.fetch_pc
+  claim now.follows_path(now.window.size, now.fetch_pc)
+
+  unfold before.follows_path(before.window.size, before.fetch_pc)
+  prove every other in 0..slot_count {
+    if other != slot { now.pc_after(other) == before.pc_after(other) }
+  }
+}
+
+proof fn fetching_keeps_operands(before: Pipeline, now: Pipeline, side: Side, slot: Slot) {
+  spec was = before.operands(side)
+  spec operands = now.operands(side)
+
+  require has_fetched(before, now, slot)
+    and before.has_operands(side)
+    and now.has_operand(side, slot)
+  require now.finished == before.finished and now.state.registers == before.state.registers
+  require every register in 0..register_count {
+    now.writers[register] & ~only(slot) == before.writers[register] & ~only(slot)
+  }
+
+  require every other in 0..slot_count {
+    if other != slot {
+      operands.values[other] == was.values[other]
+        and has(operands.missing, other) == has(was.missing, other)
+    }
+  }
+
+  require every writer in 0..slot_count {
+    every other in 0..slot_count {
+      has(operands.readers[writer], other)
+        == if other == slot {
+          now.awaits(side, slot, writer)
+        } else {
+          has(was.readers[writer], other)
+        }
+    }
+  }
+
+  claim now.has_operands(side)
+
+  unfold before.has_operands(side)
+  prove every other in 0..slot_count {
+    if before.holds(other) { now.producer(side, other) == before.producer(side, other) }
+  } by {
+    newer_slots_are_ignored(
+      now.window.head,
+      before.writers[now.register(side, other)],
+      now.writers[now.register(side, other)],
+      other,
+    )
+  }
+
+  prove every other in 0..slot_count { now.has_operand(side, other) } by {
+    prove before.has_operand(side, other)
+  }
+}
+
+// The oldest instruction took its operands from the registers, and its bytes from memory. So it has
+// done just what running the program in order does next.
+proof fn the_oldest_runs_in_order(pipeline: Pipeline, slot: Slot) {
+  require pipeline.is_sound() and slot == pipeline.window.head and has(pipeline.finished, slot)
+
+  spec entry = pipeline.entries[slot]
+  spec destination = entry.instruction.destination
+  spec accesses = pipeline.unit.accesses
+  spec then = after(pipeline.program, pipeline.retired + 1)
+  claim pipeline.is_from_code(slot) and entry.pc == after(pipeline.program, pipeline.retired).pc
+  claim if pipeline.form(slot) == :load {
+    entry.value == pipeline.state.memory.read(
+      entry.instruction.span(pipeline.state.registers[entry.instruction.right])
+    )
+  }
+
+  claim then.pc == pipeline.pc_after(slot)
+  claim then.state.registers
+    == if destination == 0 {
+      pipeline.state.registers
+    } else {
+      pipeline.state.registers.with_item_at(destination, entry.value)
+    }
+
+  claim then.state.memory
+    == if pipeline.form(slot) == :store {
+      pipeline.state.memory.written(accesses.spans[slot], accesses.values[slot])
+    } else {
+      pipeline.state.memory
+    }
+
+  claim if pipeline.form(slot) == :store {
+    pipeline.unit.is_known(slot) and pipeline.unit.has_value(slot)
+  }
+
+  instruction = pipeline.entries[slot].instruction
+  unfold pipeline.follows_path(pipeline.window.size, pipeline.fetch_pc)
+  unfold pipeline.has_operands(:left)
+  unfold pipeline.has_operands(:right)
+  prove pipeline.holds(slot)
+    and pipeline.is_from_code(slot)
+    and pipeline.has_operand(:left, slot)
+    and pipeline.has_operand(:right, slot)
+  prove pipeline.left.values[slot] == pipeline.state.registers[instruction.left]
+  prove pipeline.right.values[slot] == pipeline.state.registers[instruction.right]
+  prove pipeline.is_value_of(slot, pipeline.entries[slot].value)
+  if pipeline.form(slot) == :load {
+    oldest_load_reads_memory(pipeline.unit, pipeline.state.memory, slot)
+  }
+
+  prove after(pipeline.program, pipeline.retired + 1)
+    == next(pipeline.code, Machine { state: pipeline.state, pc: pipeline.entries[slot].pc })
+}
+
+// Whether the oldest instruction, in this slot, has left the window.
+spec fn has_retired(before: Pipeline, now: Pipeline, slot: Slot) -> Bool {
+  slot == before.window.head
+    and now.window.head == (slot + 1) % slot_count
+    and now.window.size == before.window.size - 1
+    and now.entries == before.entries
+    and now.program == before.program
+}
+
+proof fn retiring_follows_the_path(before: Pipeline, now: Pipeline, slot: Slot) {
+  require has_retired(before, now, slot) and before.follows_path(before.window.size, now.fetch_pc)
+  require after(now.program, now.retired).pc == before.pc_after(slot)
+  claim now.follows_path(now.window.size, now.fetch_pc)
+
+  unfold before.follows_path(before.window.size, now.fetch_pc)
+  prove every other in 0..slot_count {
+    now.window.age_rank(other)
+      == if other == slot { slot_count - 1 } else { before.window.age_rank(other) - 1 }
+  }
+}
+
+// An operand that came from the oldest instruction is now in its register.
+proof fn retiring_keeps_operands(before: Pipeline, now: Pipeline, side: Side, slot: Slot) {
+  require has_retired(before, now, slot)
+    and before.has_operands(side)
+    and now.operands(side) == before.operands(side)
+  require has(before.finished, slot) and now.finished == before.finished & ~only(slot)
+  require every register in 0..register_count {
+    (every other in 0..slot_count {
+      has(now.writers[register], other) == (has(before.writers[register], other) and other != slot)
+    })
+      and now.state.registers[register]
+        == if has(before.writers[register], slot) {
+          before.entries[slot].value
+        } else {
+          before.state.registers[register]
+        }
+  }
+
+  claim now.has_operands(side)
+
+  unfold before.has_operands(side)
+  prove every other in 0..slot_count { now.holds(other) == (before.holds(other) and other != slot) }
+  prove every other in 0..slot_count {
+    if other != slot {
+      now.producer(side, other)
+        == if before.producer(side, other) == slot { none } else { before.producer(side, other) }
+    }
+  } by {
+    the_oldest_slot_leaves(
+      slot,
+      before.writers[now.register(side, other)],
+      now.writers[now.register(side, other)],
+      other,
+    )
+  }
+
+  prove every other in 0..slot_count { now.has_operand(side, other) } by {
+    prove before.has_operand(side, other)
+  }
+}
