@@ -377,6 +377,10 @@ inline fn Pipeline.finish_due(edit self) {
 
     slot = @window.oldest(@due())
     @finish(slot)
+    prove if collision is some((load, store)) and (store == slot or has(@due(), store)) {
+      @unit.has_read(load) and @unit.supplies(@window.head, store, load)
+    }
+
     if collision is some((load, store)) and store == slot { @redo(load, store) }
   }
 }
@@ -427,6 +431,20 @@ inline fn Pipeline.judge(self, too_early: Slots) -> (Slot, Slot)? {
   claim @will_cancel_wrong_loads(result)
   claim if result is some((load, store)) { has(@due(), store) and @is_collision(load, store) }
 
+  // It's the oldest load that's too early, and the newest of the cycle's stores that give it a
+  // byte.
+  claim if result is some((load, store)) {
+    has(too_early, load) and every other in 0..slot_count {
+      (if has(too_early, other) { not is_older(@window.head, other, load) })
+        and if has(@due(), other) and @unit.supplies(@window.head, other, load) {
+          not is_older(@window.head, store, other)
+        }
+    }
+  }
+
+  // There's always a store to blame.
+  claim never panics
+
   if too_early == 0 { return none }
   load = @window.oldest(too_early)
 
@@ -441,6 +459,7 @@ inline fn Pipeline.judge(self, too_early: Slots) -> (Slot, Slot)? {
 fn Pipeline.finish(edit self, slot: Slot) {
   proved require @is_consistent(@due()) and has(@due(), slot)
   claim @is_consistent(@due()) and @keeps_loads(old self)
+  claim (old self).is_mispredicted(slot) or @keeps_suppliers(old self)
   claim @window.head == old @window.head
   claim @window.size
     == if (old self).is_mispredicted(slot) { @window.age_rank(slot) + 1 } else { old @window.size }
@@ -475,7 +494,7 @@ inline fn Pipeline.address_load(edit self, load: Slot) {
     and @is_finishing(load)
     and @form(load) == :load
     and not @unit.has_read(load)
-  claim @is_consistent(@due()) and @keeps_loads(old self)
+  claim @is_consistent(@due()) and @keeps_loads(old self) and @keeps_suppliers(old self)
 
   @unit.set_load_address(
     @window,
@@ -565,6 +584,9 @@ fn Pipeline.correct_branch(edit self, slot: Slot) {
 // Cancels a load that collided with a store, and everything after it.
 fn Pipeline.redo(edit self, load: Slot, store: Slot) {
   proved require @is_consistent(@due()) and @holds(load)
+
+  // A collision is never blamed on a store that gives the load nothing.
+  proved require @unit.has_read(load) and @unit.supplies(@window.head, store, load)
   claim @is_consistent(@due()) and @keeps_loads(old self)
   claim @window == Window { head: old @window.head, size: @window.age_rank(load) }
   claim every other in 0..slot_count {

@@ -205,11 +205,15 @@ spec fn Pipeline.is_too_early(self, load: Slot, stores: Slots) -> Bool {
   }
 }
 
-// Whether a load will still be there to be redone when its store's turn comes.
+// Whether the store gives a byte to a load that has read, and no branch will cancel the load first.
 spec fn Pipeline.is_collision(self, load: Slot, store: Slot) -> Bool {
-  @holds(load) and is_older(@window.head, store, load) and every slot in 0..slot_count {
-    if has(@due(), slot) and is_older(@window.head, slot, load) { not @is_mispredicted(slot) }
-  }
+  @unit.has_read(load)
+    and @unit.supplies(@window.head, store, load)
+    and @holds(load)
+    and is_older(@window.head, store, load)
+    and every slot in 0..slot_count {
+      if has(@due(), slot) and is_older(@window.head, slot, load) { not @is_mispredicted(slot) }
+    }
 }
 
 spec fn Pipeline.is_right(self, load: Slot) -> Bool {
@@ -241,6 +245,19 @@ spec fn Pipeline.keeps_loads(self, before: Pipeline) -> Bool {
   every load in 0..slot_count {
     if @unit.has_read(load) {
       before.unit.has_read(load) and (@is_right(load) or not before.is_right(load))
+    }
+  }
+}
+
+// Whether a change has left each load that has read with the same stores giving it bytes.
+spec fn Pipeline.keeps_suppliers(self, before: Pipeline) -> Bool {
+  every load in 0..slot_count {
+    if before.unit.has_read(load) {
+      @unit.has_read(load)
+        and @unit.accesses.spans[load] == before.unit.accesses.spans[load]
+        and every i in 0..8 {
+          @unit.supplier(@window.head, load, i) == before.unit.supplier(@window.head, load, i)
+        }
     }
   }
 }
