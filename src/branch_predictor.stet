@@ -13,6 +13,8 @@ pub fn BranchPredictor.new(code: [Instruction]) -> BranchPredictor {
   }
 }
 
+pub spec fn BranchPredictor.code_size(self) -> Int { @counters.size }
+
 pub fn BranchPredictor.expects_taken(self, pc: Pc) -> Bool { @counters[pc] >= 2 }
 
 pub fn BranchPredictor.train(edit self, pc: Pc, was_taken: Bool) {

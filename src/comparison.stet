@@ -1,5 +1,6 @@
 // Runs one program under every policy.
 import parallel
+import ./count
 import ./in_order
 import ./isa { Program, State }
 import ./meaning { has_one_result, is_result }
@@ -28,6 +29,8 @@ pub fn compare(program: Program, design: Design, limit: Size?) -> List<Run> {
 
   runs = parallel.map(Policy.all, policy => run_policy(program, policy, design, limit))
   expected = in_order.run(program, limit)
+
+  // So the claims don't rest on the check below, which is kept as a second line of defense.
   prove every run in runs { run.state == expected } by {
     has_one_result(program, limit, run.state, expected)
   }
@@ -42,6 +45,7 @@ pub fn compare(program: Program, design: Design, limit: Size?) -> List<Run> {
 
 fn run_policy(program: Program, policy: Policy, design: Design, limit: Size?) -> Run {
   claim result.policy == policy and is_result(program, limit, result.state)
+  claim never panics except [count.overflowed]
 
   var pipeline = Pipeline.new(program, policy, design, limit)
   pipeline.run()

@@ -1,4 +1,5 @@
 // What the learning policy knows: which loads have collided with which stores.
+import ./count
 import ./isa { Pc }
 import ./policy { Pair, Wait }
 
@@ -17,12 +18,17 @@ pub fn LearnedPairs.new(code_size: Size, patience: Patience) -> LearnedPairs {
   LearnedPairs { patience, pair_counts: List.filled(code_size, 0) }
 }
 
+pub spec fn LearnedPairs.code_size(self) -> Int { @pair_counts.size }
+
 pub fn LearnedPairs.has_any(self, load: Pc) -> Bool { @pair_counts[load] > 0 }
 
 pub fn LearnedPairs.has(self, pair: Pair) -> Bool { @patience_left.has(pair) }
 
 pub fn LearnedPairs.note_collision(edit self, pair: Pair) {
-  if not @has(pair) { @pair_counts[pair.load] += 1 }
+  if not @has(pair) {
+    @pair_counts[pair.load] = count.plus(@pair_counts[pair.load], 1)
+  }
+
   @patience_left[pair] = @patience
 }
 

@@ -60,6 +60,7 @@ pub type LoadStoreUnit {
         + Int(has(@read_loads, slot))
       <= 1
   }
+  claim every slot in 0..slot_count { @pcs[slot] < max(@learned.code_size(), 1) }
 
 pub fn LoadStoreUnit.new(policy: Policy, take learned: LearnedPairs) -> LoadStoreUnit {
   LoadStoreUnit { policy, learned }
@@ -69,10 +70,14 @@ pub fn LoadStoreUnit.stores(self) -> Slots { @unknown_stores | @known_stores }
 
 pub fn LoadStoreUnit.has_read(self, load: Slot) -> Bool { has(@read_loads, load) }
 
-pub fn LoadStoreUnit.add_load(edit self, load: Slot, pc: Pc) { @pcs[load] = pc }
+pub fn LoadStoreUnit.add_load(edit self, load: Slot, pc: Pc) {
+  proved require pc < @code_size()
+
+  @pcs[load] = pc
+}
 
 pub fn LoadStoreUnit.add_store(edit self, store: Slot, pc: Pc) {
-  proved require @is_free(store)
+  proved require @is_free(store) and pc < @code_size()
 
   @pcs[store] = pc
   @unknown_stores |= only(store)
@@ -205,6 +210,8 @@ pub fn LoadStoreUnit.suppliers_of(self, window: Window, load: Slot) -> Slots {
 }
 
 pub fn LoadStoreUnit.note_collision(edit self, pair: Pair) {
+  proved require pair.load < @code_size()
+
   if @policy == :learn { @learned.note_collision(pair) }
 }
 

@@ -2,6 +2,8 @@
 // head, so that's all that these are given.
 part of load_store
 
+pub spec fn LoadStoreUnit.code_size(self) -> Int { @learned.code_size() }
+
 pub spec fn LoadStoreUnit.is_store(self, slot: Slot) -> Bool { has(@stores(), slot) }
 
 pub spec fn LoadStoreUnit.is_known(self, store: Slot) -> Bool { has(@known_stores, store) }

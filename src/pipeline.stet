@@ -6,6 +6,7 @@
 part pipeline_rules, pipeline_lemmas
 
 import ./branch_predictor { BranchPredictor }
+import ./count
 import ./events { Cause, Effect, Event, Fate, Number, Origin }
 import ./isa { Form, Instruction, Pc, Program, Register, State, register_count }
 import ./learned_pairs { LearnedPairs, Patience }
@@ -86,6 +87,7 @@ pub type Pipeline {
   claim @state == after(@program, @retired).state
   claim can_reach(@program, @limit, @retired)
   claim @code == @program.code and @state.registers[0] == 0
+  claim @branches.code_size() == @code.size and @unit.code_size() == @code.size
 
 // With a limit, it stops when that many instructions have retired.
 pub fn Pipeline.new(
@@ -94,7 +96,11 @@ pub fn Pipeline.new(
   design: Design,
   limit: Size? = none,
 ) -> Pipeline {
-  claim result.is_sound() and result.program == program and result.limit == limit
+  claim result.is_sound()
+    and result.program == program
+    and result.limit == limit
+    and result.is_empty()
+  claim never panics
 
   Pipeline {
     program: proof_only(program),
@@ -114,6 +120,7 @@ pub fn Pipeline.is_done(self) -> Bool { @has_ended() or @retired == @limit }
 pub fn Pipeline.run(edit self) {
   proved require @is_sound()
   claim is_result(@program, @limit, @state)
+  claim never panics except [count.overflowed]
 
   while not @is_done() {
     invariant @is_sound()
@@ -126,7 +133,7 @@ pub fn Pipeline.run(edit self) {
 
 // Runs it, and passes on each instruction as it retires or is canceled.
 pub fn Pipeline.run_with_trace<E>(edit self, observe: fn(Event) fails E) {
-  proved require @is_sound()
+  proved require @is_sound() and @is_empty()
   claim if succeeds { is_result(@program, @limit, @state) }
 
   @is_tracing = true
@@ -144,10 +151,11 @@ pub fn Pipeline.run_with_trace<E>(edit self, observe: fn(Event) fails E) {
 fn Pipeline.step(edit self) {
   proved require @is_sound()
   claim @is_sound()
+  claim never panics except [count.overflowed]
 
   @retire()
   @speculate()
-  @cycle += 1
+  @cycle = count.plus(@cycle, 1)
 }
 
 // Does all of a cycle's work on instructions that may yet be canceled.
@@ -353,7 +361,13 @@ fn Pipeline.read_ready_loads(edit self) {
 
   prove @has_valid_stages()
   if @is_tracing {
-    for load in each_slot(loads) { @record_origins(load) }
+    for load in each_slot(loads) {
+      invariant every slot in 0..slot_count {
+        if @unit.has_read(slot) { @origins.has(slot) or has(_rest.left, slot) }
+      }
+
+      @record_origins(load)
+    }
   }
 }
 
@@ -371,18 +385,26 @@ inline fn Pipeline.finish_due(edit self) {
   collision = @judge(@address_stores())
   while @due() != 0 {
     invariant @is_consistent(@due()) and @will_cancel_wrong_loads(collision)
-    invariant if collision is some((load, store)) and has(@due(), store) {
-      @is_collision(load, store)
-    }
 
-    slot = @window.oldest(@due())
-    @finish(slot)
-    prove if collision is some((load, store)) and (store == slot or has(@due(), store)) {
-      @unit.has_read(load) and @unit.supplies(@window.head, store, load)
-    }
-
-    if collision is some((load, store)) and store == slot { @redo(load, store) }
+    @finish_oldest(collision)
   }
+}
+
+inline fn Pipeline.finish_oldest(edit self, collision: (Slot, Slot)?) {
+  proved require @is_consistent(@due()) and @will_cancel_wrong_loads(collision) and @due() != 0
+  claim @is_consistent(@due()) and @will_cancel_wrong_loads(collision)
+
+  slot = @window.oldest(@due())
+  @finish(slot)
+  prove every load in 0..slot_count {
+    if @unit.has_read(load) and (old self).is_on_wrong_path(load) { @is_on_wrong_path(load) }
+  } by {
+    it_stays_on_the_wrong_path(old self, self, slot, load)
+  }
+
+  some((load, store)) = collision else return
+  proof if has((old self).due(), store) { it_stays_a_collision(old self, self, slot, load, store) }
+  if store == slot { @redo(load, store) }
 }
 
 // Makes known the addresses of all the stores that are due, and returns the loads that have read
@@ -460,13 +482,7 @@ fn Pipeline.finish(edit self, slot: Slot) {
   proved require @is_consistent(@due()) and has(@due(), slot)
   claim @is_consistent(@due()) and @keeps_loads(old self)
   claim (old self).is_mispredicted(slot) or @keeps_suppliers(old self)
-  claim @window.head == old @window.head
-  claim @window.size
-    == if (old self).is_mispredicted(slot) { @window.age_rank(slot) + 1 } else { old @window.size }
-  claim every other in 0..slot_count {
-    has(@due(), other) == (has((old self).due(), other) and other != slot and @holds(other))
-      and if has(@due(), other) { @is_mispredicted(other) == (old self).is_mispredicted(other) }
-  }
+  claim @has_finished(old self, slot)
 
   @calendar[@today()] &= ~only(slot)
   prove @is_finishing(slot) and @has_valid_stages()
@@ -593,6 +609,7 @@ fn Pipeline.redo(edit self, load: Slot, store: Slot) {
     has(@due(), other) == (has((old self).due(), other) and @holds(other))
   }
 
+  prove @is_from_code(load)
   pair = Pair { load: @entries[load].pc, store: @entries[store].pc }
   kept = @window.age_rank(load)
   @tally.add_collision(pair, @window.size - kept)
@@ -622,12 +639,13 @@ fn Pipeline.restart(edit self, kept: Size, pc: Pc, cause: Cause) {
   remove_from_each(edit @calendar, canceled)
   @left.cancel(canceled)
   @right.cancel(canceled)
-  @tally.canceled_stores += (@unit.stores() & canceled).count_ones()
+  @tally.canceled_stores =
+    count.plus(@tally.canceled_stores, (@unit.stores() & canceled).count_ones())
   @unit.cancel(canceled)
   @unstarted &= ~canceled
   @finished &= ~canceled
   @fetch_pc = pc
-  @fetch_resumes = @cycle + @design.penalty
+  @fetch_resumes = count.plus(@cycle, @design.penalty)
   prove every slot in 0..slot_count { @holds(slot) == not has(canceled, slot) }
   prove every slot in 0..slot_count {
     if @holds(slot) { (old self).holds(slot) }
@@ -698,7 +716,7 @@ inline fn Pipeline.retire_oldest(edit self) {
   @writers[instruction.destination] &= ~only(slot)
   @finished &= ~only(slot)
   @window.pop_oldest()
-  @retired += 1
+  @retired = count.plus(@retired, 1)
   prove @state == after(@program, @retired).state
   prove every load in 0..slot_count {
     if @unit.has_read(load) { @is_right(load) }
@@ -725,7 +743,7 @@ inline fn Pipeline.retire_oldest(edit self) {
   prove @has_store_values()
 }
 
-fn Pipeline.number_of(self, slot: Slot) -> Number { @retired + @window.age_rank(slot) }
+fn Pipeline.number_of(self, slot: Slot) -> Number { count.plus(@retired, @window.age_rank(slot)) }
 
 fn Pipeline.record(edit self, slot: Slot, take fate: Fate) {
   Entry { pc, fetched, .. } = @entries[slot]

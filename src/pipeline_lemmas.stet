@@ -1,4 +1,4 @@
-// Why fetching and retiring keep the pipeline's rules. The other changes need no lemmas.
+// Why fetching, finishing and retiring keep the pipeline's rules.
 part of pipeline
 
 // Whether the window has one more instruction, in this slot.
@@ -72,6 +72,43 @@ proof fn fetching_keeps_operands(before: Pipeline, now: Pipeline, side: Side, sl
   prove every other in 0..slot_count { now.has_operand(side, other) } by {
     prove before.has_operand(side, other)
   }
+}
+
+// An instruction after a mispredicted branch is either canceled, or has that branch still to come.
+proof fn it_stays_on_the_wrong_path(before: Pipeline, now: Pipeline, finished: Slot, slot: Slot) {
+  require now.has_finished(before, finished) and now.holds(slot) and before.is_on_wrong_path(slot)
+  claim now.is_on_wrong_path(slot)
+
+  prove every branch in 0..slot_count {
+    if has(before.due(), branch)
+        and before.is_mispredicted(branch)
+        and is_older(before.window.head, branch, slot) {
+      has(now.due(), branch) and now.is_mispredicted(branch)
+    }
+  }
+}
+
+proof fn it_stays_a_collision(
+  before: Pipeline,
+  now: Pipeline,
+  finished: Slot,
+  load: Slot,
+  store: Slot,
+) {
+  require now.has_finished(before, finished)
+    and (before.is_mispredicted(finished) or now.keeps_suppliers(before))
+  require before.is_collision(load, store)
+    and has(before.due(), store)
+    and has(before.due(), finished)
+  require not is_older(before.window.head, store, finished)
+  claim now.is_collision(load, store) and has(now.due(), store) == (store != finished)
+
+  prove not before.is_mispredicted(finished)
+  prove every i in 0..8 {
+    now.unit.supplier(now.window.head, load, i) == before.unit.supplier(now.window.head, load, i)
+  }
+
+  prove now.unit.supplies(now.window.head, store, load)
 }
 
 // The oldest instruction took its operands from the registers, and its bytes from memory. So it has

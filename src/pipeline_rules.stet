@@ -8,6 +8,8 @@ part of pipeline
 // This holds between the parts of a cycle.
 pub spec fn Pipeline.is_sound(self) -> Bool { @is_consistent(0) and @has_right_loads() }
 
+pub spec fn Pipeline.is_empty(self) -> Bool { @window.size == 0 }
+
 // During a cycle, the stores that are due have their addresses before they finish.
 spec fn Pipeline.is_consistent(self, addressed: Slots) -> Bool {
   @follows_path(@window.size, @fetch_pc) and @has_valid_slots(addressed)
@@ -21,27 +23,28 @@ spec fn Pipeline.has_valid_slots(self, addressed: Slots) -> Bool {
     and @has_operands(:right)
     and @has_results()
     and @has_store_values()
+    and @has_origins()
 }
 
 spec fn Pipeline.holds(self, slot: Slot) -> Bool { @window.age_rank(slot) < @window.size }
 
 spec fn Pipeline.form(self, slot: Slot) -> Form { @entries[slot].instruction.opcode.form }
 
-// The first `count` instructions are the program's. The oldest is the next in order, each other
+// The first `size` instructions are the program's. The oldest is the next in order, each other
 // follows from the one before it as far as is known, and `then` would follow the last.
-spec fn Pipeline.follows_path(self, count: Int, then: Int) -> Bool {
+spec fn Pipeline.follows_path(self, size: Int, then: Int) -> Bool {
   opaque
   0 <= then <= @code.size
-    and (if count == 0 { then } else { @entries[@window.head].pc }) == after(@program, @retired).pc
+    and (if size == 0 { then } else { @entries[@window.head].pc }) == after(@program, @retired).pc
     and (every slot in 0..slot_count {
-      if @window.age_rank(slot) < count { @is_from_code(slot) }
+      if @window.age_rank(slot) < size { @is_from_code(slot) }
     })
     and (every slot in 0..slot_count {
-      if @window.age_rank(slot) == count - 1 { @pc_after(slot) == then }
+      if @window.age_rank(slot) == size - 1 { @pc_after(slot) == then }
     })
     and every slot in 0..slot_count {
       every later in 0..slot_count {
-        if @window.age_rank(slot) + 1 == @window.age_rank(later) < count {
+        if @window.age_rank(slot) + 1 == @window.age_rank(later) < size {
           @pc_after(slot) == @entries[later].pc
         }
       }
@@ -228,16 +231,36 @@ spec fn Pipeline.has_right_loads(self) -> Bool {
 
 // Whether every load that's wrong will be canceled in this cycle, by the collision or by a branch.
 spec fn Pipeline.will_cancel_wrong_loads(self, collision: (Slot, Slot)?) -> Bool {
-  every slot in 0..slot_count {
-    if @unit.has_read(slot) and not @is_right(slot) {
-      (collision is some((load, store))
-          and has(@due(), store)
-          and not is_older(@window.head, slot, load))
-        or any branch in 0..slot_count {
-          has(@due(), branch) and @is_mispredicted(branch) and is_older(@window.head, branch, slot)
-        }
-    }
+  some((load, store)) = collision else return every slot in 0..slot_count {
+    if @unit.has_read(slot) { @is_right(slot) or @is_on_wrong_path(slot) }
   }
+
+  if not has(@due(), store) { return @has_right_loads() }
+  @is_collision(load, store) and every slot in 0..slot_count {
+    if @unit.has_read(slot) and is_older(@window.head, slot, load) { @is_right(slot) }
+  }
+}
+
+// Whether a mispredicted branch before this instruction is about to finish.
+spec fn Pipeline.is_on_wrong_path(self, slot: Slot) -> Bool {
+  any branch in 0..slot_count {
+    has(@due(), branch) and @is_mispredicted(branch) and is_older(@window.head, branch, slot)
+  }
+}
+
+// What finishing an instruction does to the window, and to the others that are due.
+spec fn Pipeline.has_finished(self, before: Pipeline, slot: Slot) -> Bool {
+  @window.head == before.window.head
+    and @window.size
+      == (if before.is_mispredicted(slot) {
+        @window.age_rank(slot) + 1
+      } else {
+        before.window.size
+      })
+    and every other in 0..slot_count {
+      has(@due(), other) == (has(before.due(), other) and other != slot and @holds(other))
+        and if has(@due(), other) { @is_mispredicted(other) == before.is_mispredicted(other) }
+    }
 }
 
 // Whether a change has left each load that has read as right as it was.
@@ -259,5 +282,11 @@ spec fn Pipeline.keeps_suppliers(self, before: Pipeline) -> Bool {
           @unit.supplier(@window.head, load, i) == before.unit.supplier(@window.head, load, i)
         }
     }
+  }
+}
+
+spec fn Pipeline.has_origins(self) -> Bool {
+  every load in 0..slot_count {
+    if @is_tracing and @unit.has_read(load) { @origins.has(load) }
   }
 }

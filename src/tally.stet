@@ -1,12 +1,13 @@
 // What a run cost, and which instructions were responsible.
+import ./count
 import ./policy { Pair, Wait }
 
 // How often something happened, and how many cycles or instructions that came to.
 pub data Cost { times: Size = 0, total: Size = 0 }
 
 pub fn Cost.add(edit self, amount: Size) {
-  @times += 1
-  @total += amount
+  @times = count.plus(@times, 1)
+  @total = count.plus(@total, amount)
 }
 
 pub data PairCosts {
