@@ -26,6 +26,7 @@ pub fn compare(program: Program, design: Design, limit: Size?) -> List<Run> {
   }
 
   claim every run in result { is_result(program, limit, run.state) }
+  claim every run in result { run.tally.is_about(program.code.size) }
 
   runs = parallel.map(Policy.all, policy => run_policy(program, policy, design, limit))
   expected = in_order.run(program, limit)
@@ -45,6 +46,7 @@ pub fn compare(program: Program, design: Design, limit: Size?) -> List<Run> {
 
 fn run_policy(program: Program, policy: Policy, design: Design, limit: Size?) -> Run {
   claim result.policy == policy and is_result(program, limit, result.state)
+  claim result.tally.is_about(program.code.size)
   claim never panics except [count.overflowed]
 
   var pipeline = Pipeline.new(program, policy, design, limit)

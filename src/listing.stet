@@ -5,6 +5,8 @@ const bytes_per_line = 16
 
 // Returns text that assembles to the same program, with each instruction's number in a comment.
 pub fn listing(program: Program) -> Text {
+  claim never panics
+
   var text = ""
   for pc, instruction in program.code { text.add("{assembly(instruction).pad_end(28)} ; {pc}\n") }
   text + data_lines(program.data)

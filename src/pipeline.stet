@@ -88,6 +88,7 @@ pub type Pipeline {
   claim can_reach(@program, @limit, @retired)
   claim @code == @program.code and @state.registers[0] == 0
   claim @branches.code_size() == @code.size and @unit.code_size() == @code.size
+  claim @tally.is_about(@code.size) and every event in @events { event.pc < @code.size }
 
 // With a limit, it stops when that many instructions have retired.
 pub fn Pipeline.new(
@@ -162,6 +163,7 @@ fn Pipeline.step(edit self) {
 fn Pipeline.speculate(edit self) {
   proved require @is_sound()
   claim @is_sound()
+  claim never panics except [count.overflowed]
 
   // None of it reaches the registers or memory.
   claim identical(@state, old @state)
@@ -381,6 +383,7 @@ fn Pipeline.due(self) -> Slots { @calendar[@today()] }
 inline fn Pipeline.finish_due(edit self) {
   proved require @is_sound()
   claim @is_sound()
+  claim never panics except [count.overflowed]
 
   collision = @judge(@address_stores())
   while @due() != 0 {
@@ -392,7 +395,9 @@ inline fn Pipeline.finish_due(edit self) {
 
 inline fn Pipeline.finish_oldest(edit self, collision: (Slot, Slot)?) {
   proved require @is_consistent(@due()) and @will_cancel_wrong_loads(collision) and @due() != 0
-  claim @is_consistent(@due()) and @will_cancel_wrong_loads(collision)
+  claim @is_consistent(@due())
+  claim @will_cancel_wrong_loads(collision)
+  claim never panics except [count.overflowed]
 
   slot = @window.oldest(@due())
   @finish(slot)
@@ -402,9 +407,20 @@ inline fn Pipeline.finish_oldest(edit self, collision: (Slot, Slot)?) {
     it_stays_on_the_wrong_path(old self, self, slot, load)
   }
 
-  some((load, store)) = collision else return
-  proof if has((old self).due(), store) { it_stays_a_collision(old self, self, slot, load, store) }
-  if store == slot { @redo(load, store) }
+  if collision is some((load, store)) {
+    proof if has((old self).due(), store) {
+      it_stays_a_collision(old self, self, slot, load, store)
+    }
+
+    prove every other in 0..slot_count {
+      if @unit.has_read(other)
+          and (is_older(@window.head, other, load) or not has((old self).due(), store)) {
+        @is_right(other)
+      }
+    }
+
+    if store == slot { @redo(load, store) }
+  }
 }
 
 // Makes known the addresses of all the stores that are due, and returns the loads that have read
@@ -481,6 +497,7 @@ inline fn Pipeline.judge(self, too_early: Slots) -> (Slot, Slot)? {
 fn Pipeline.finish(edit self, slot: Slot) {
   proved require @is_consistent(@due()) and has(@due(), slot)
   claim @is_consistent(@due()) and @keeps_loads(old self)
+  claim never panics except [count.overflowed]
   claim (old self).is_mispredicted(slot) or @keeps_suppliers(old self)
   claim @has_finished(old self, slot)
 
@@ -576,6 +593,7 @@ inline fn Pipeline.is_mispredicted(self, slot: Slot) -> Bool {
 fn Pipeline.correct_branch(edit self, slot: Slot) {
   proved require @is_consistent(@due()) and @is_finishing(slot) and @is_mispredicted(slot)
   claim @is_consistent(@due()) and @keeps_loads(old self)
+  claim never panics except [count.overflowed]
   claim @window == Window { head: old @window.head, size: @window.age_rank(slot) + 1 }
   claim every other in 0..slot_count {
     has(@due(), other) == (has((old self).due(), other) and @holds(other))
@@ -604,17 +622,19 @@ fn Pipeline.redo(edit self, load: Slot, store: Slot) {
   // A collision is never blamed on a store that gives the load nothing.
   proved require @unit.has_read(load) and @unit.supplies(@window.head, store, load)
   claim @is_consistent(@due()) and @keeps_loads(old self)
+  claim never panics except [count.overflowed]
   claim @window == Window { head: old @window.head, size: @window.age_rank(load) }
   claim every other in 0..slot_count {
     has(@due(), other) == (has((old self).due(), other) and @holds(other))
   }
 
-  prove @is_from_code(load)
+  prove @is_from_code(load) and @is_from_code(store)
   pair = Pair { load: @entries[load].pc, store: @entries[store].pc }
+  cause = Cause.collision(@number_of(load), @number_of(store))
   kept = @window.age_rank(load)
   @tally.add_collision(pair, @window.size - kept)
   @unit.note_collision(pair)
-  @restart(kept, pair.load, :collision(@number_of(load), @number_of(store)))
+  @restart(kept, pair.load, cause)
 }
 
 // Cancels all but the oldest `kept` instructions, and goes on fetching from pc.
@@ -625,6 +645,7 @@ fn Pipeline.restart(edit self, kept: Size, pc: Pc, cause: Cause) {
   }
 
   claim @is_consistent(@due()) and @keeps_loads(old self)
+  claim never panics except [count.overflowed]
   claim @window == Window { head: old @window.head, size: kept }
   claim every slot in 0..slot_count {
     has(@due(), slot) == (has((old self).due(), slot) and @holds(slot))
@@ -682,6 +703,7 @@ fn Pipeline.restart(edit self, kept: Size, pc: Pc, cause: Cause) {
 fn Pipeline.retire(edit self) {
   proved require @is_sound()
   claim @is_sound()
+  claim never panics except [count.overflowed]
 
   for _ in 0..@design.width {
     invariant @is_sound()
@@ -746,6 +768,8 @@ inline fn Pipeline.retire_oldest(edit self) {
 fn Pipeline.number_of(self, slot: Slot) -> Number { count.plus(@retired, @window.age_rank(slot)) }
 
 fn Pipeline.record(edit self, slot: Slot, take fate: Fate) {
+  proved require @is_from_code(slot)
+
   Entry { pc, fetched, .. } = @entries[slot]
   @events.push(Event { number: @number_of(slot), pc, fetched, cycle: @cycle, fate })
 }

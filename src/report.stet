@@ -1,6 +1,7 @@
 // Lays out the three policies' costs, and the instruction pairs that are responsible.
 import unicode { format_table }
 import ./comparison { Run }
+import ./count
 import ./isa { Instruction, Pc, Registers }
 import ./listing { assembly, data_lines }
 import ./memory { Memory }
@@ -23,6 +24,8 @@ fn Charge.of(self, costs: PairCosts) -> Cost {
 // Lists up to `top` pairs for each policy's needless waits, and as many for its collisions.
 pub fn report(code: [Instruction], runs: [Run], top: Size) -> Text {
   require runs.size > 0
+  proved require every run in runs { run.tally.is_about(code.size) }
+  claim never panics except [count.overflowed]
 
   var sections: List<Text> = [summary(runs)]
   for charge in [Charge.needless_waits, :collisions] {
@@ -76,8 +79,13 @@ fn instructions_per_cycle(run: Run) -> Text {
 }
 
 fn total_cost(run: Run, charge: Charge) -> Cost {
-  costs = run.tally.pairs.map((_, each) => charge.of(each))
-  Cost { times: costs.sum(cost => cost.times), total: costs.sum(cost => cost.total) }
+  var sum = Cost {}
+  for _, costs in run.tally.pairs {
+    Cost { times, total } = charge.of(costs)
+    sum = Cost { times: count.plus(sum.times, times), total: count.plus(sum.total, total) }
+  }
+
+  sum
 }
 
 // Returns a table of the costliest pairs, or none if there's nothing to list.
@@ -109,10 +117,10 @@ fn culprits(code: [Instruction], run: Run, charge: Charge, top: Size) -> Text? {
 fn cite(code: [Instruction], pc: Pc) -> Text { "{pc}: {assembly(code[pc])}" }
 
 fn ending(run: Run) -> Text {
-  count =
+  instructions =
     "{run.instructions.with_commas()} instruction{if run.instructions == 1 { "" } else { "s" }}"
   how = if run.has_ended { "The program ended" } else { "The limit stopped the program" }
-  "{how} after {count}.\nAll three policies left the same registers and memory.\n"
+  "{how} after {instructions}.\nAll three policies left the same registers and memory.\n"
     + register_table(run.state.registers)
 }
 
@@ -129,6 +137,8 @@ fn register_table(registers: Registers) -> Text {
 
 // Leaves out the rows that are all zero.
 pub fn memory_dump(memory: Memory) -> Text {
+  claim never panics
+
   last = memory.bytes.find_last_where(byte => byte != 0) else return ""
   data_lines(memory.bytes[..last + 1])
 }

@@ -22,6 +22,11 @@ pub data Tally {
   canceled_stores: Size = 0,
 }
 
+// Whether every pair is in a program of this size.
+pub spec fn Tally.is_about(self, code_size: Int) -> Bool {
+  every pair, _ in @pairs { pair.load < code_size and pair.store < code_size }
+}
+
 pub fn Tally.add_collision(edit self, pair: Pair, canceled: Size) {
   @pairs.get_or_insert(pair, PairCosts {}).collisions.add(canceled)
 }

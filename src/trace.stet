@@ -8,6 +8,9 @@ import ./policy { Wait }
 pub const heading = "number  fetched   ended  instruction\n"
 
 pub fn line(code: [Instruction], event: Event) -> Text {
+  require event.pc < code.size
+  claim never panics
+
   note = match event.fate {
     :retired(effect) => describe_effect(effect)
     :canceled(cause) => describe_cause(cause)
