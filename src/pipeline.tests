@@ -177,6 +177,25 @@ test "any program gives the in-order result" (
   expect_in_order_result(valid_program(drafts, data), design, limit)
 }
 
+// The proofs are about runs that end, so they wouldn't notice a pipeline that got stuck. The
+// longest gap is for a division that's fetched after a cancellation, and takes two more cycles to
+// start and to retire.
+test "an instruction retires at least once in each penalty and division" (
+  seed: u64,
+  design: Design,
+) {
+  longest_gap = design.penalty + Opcode.divide.latency + 2
+  for policy in Policy.all {
+    var pipeline = Pipeline.new(crowded_program(seed), policy, design, 200), last_retirement = 0
+    while not pipeline.is_done() {
+      (cycle, retired) = (pipeline.cycle, pipeline.retired)
+      expect cycle - last_retirement <= longest_gap
+      pipeline.step()
+      if pipeline.retired > retired { last_retirement = cycle }
+    }
+  }
+}
+
 fn expect_models_costs(program: Program, design: Design, limit: Size) {
   for policy in Policy.all {
     var pipeline = Pipeline.new(program, policy, design, limit)
