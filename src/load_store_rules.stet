@@ -93,7 +93,6 @@ proof fn same_sources_give_the_same_value(
   claim now.has_right_value(head, memory, load)
 
   prove every i in 0..8 { before.has_right_byte(head, memory, load, i) }
-  prove every i in 0..8 { now.has_right_byte(head, memory, load, i) }
 }
 
 // Whether each of these loads that had the right value before a change still has.
@@ -166,12 +165,9 @@ pub proof fn retiring_keeps_the_value(
 
   claim now.has_right_value((head + 1) % slot_count, memory, load)
 
-  prove every i in 0..8 { before.has_right_byte(head, memory, load, i) }
   prove every i in 0..8 {
     now.supplier((head + 1) % slot_count, load, i) == before.supplier(head, load, i)
   }
-
-  prove every i in 0..8 { now.has_right_byte((head + 1) % slot_count, memory, load, i) }
 }
 
 // By the time that a load is the oldest, every store before it has reached memory.
@@ -180,9 +176,6 @@ pub proof fn oldest_load_reads_memory(unit: LoadStoreUnit, memory: Memory, load:
   claim unit.accesses.values[load] == memory.read(unit.accesses.spans[load])
 
   prove every i in 0..8 { unit.has_right_byte(load, memory, load, i) }
-  prove every i in 0..8 {
-    lane(unit.accesses.values[load], i) == lane(memory.read(unit.accesses.spans[load]), i)
-  }
 
   same_lanes_are_equal(unit.accesses.values[load], memory.read(unit.accesses.spans[load]))
 }

@@ -123,13 +123,7 @@ pub fn Pipeline.run(edit self) {
   claim is_result(@program, @limit, @state)
   claim never panics except [count.overflowed]
 
-  while not @is_done() {
-    invariant @is_sound()
-
-    @step()
-  }
-
-  prove stops_after(@program, @limit, @retired)
+  while not @is_done() { @step() }
 }
 
 // Runs it, and passes on each instruction as it retires or is canceled.
@@ -233,10 +227,7 @@ inline fn Pipeline.fetch_one(edit self) {
   }
 
   prove @has_valid_stages()
-  prove @has_addressed(0)
   prove @has_results()
-  prove @has_store_values()
-  prove @has_right_loads()
 }
 
 type Source = known(u64) | result_of(Slot)
@@ -488,6 +479,11 @@ inline fn Pipeline.judge(self, too_early: Slots) -> (Slot, Slot)? {
 
   // An older branch is about to cancel the load anyway.
   if slots_where(@due() & @window.older_than(load), slot => @is_mispredicted(slot)) != 0 {
+    prove @is_on_wrong_path(load)
+    prove every slot in 0..slot_count {
+      if has(too_early, slot) { @is_on_wrong_path(slot) }
+    }
+
     return none
   }
 
@@ -668,18 +664,8 @@ fn Pipeline.restart(edit self, kept: Size, pc: Pc, cause: Cause) {
   @fetch_pc = pc
   @fetch_resumes = count.plus(@cycle, @design.penalty)
   prove every slot in 0..slot_count { @holds(slot) == not has(canceled, slot) }
-  prove every slot in 0..slot_count {
-    if @holds(slot) { (old self).holds(slot) }
-  }
-
-  prove every slot in 0..slot_count {
-    has(@finished, slot) == (has(old @finished, slot) and @holds(slot))
-  }
-
-  prove every slot in 0..slot_count {
-    @unit.is_known(slot) == ((old @unit).is_known(slot) and @holds(slot))
-  }
-
+  prove @has_operands(:left) by { canceling_keeps_operands(old self, self, :left, canceled) }
+  prove @has_operands(:right) by { canceling_keeps_operands(old self, self, :right, canceled) }
   prove every day in 0..calendar_size {
     every slot in 0..slot_count {
       has(@calendar[day], slot) == (has((old @calendar)[day], slot) and @holds(slot))
@@ -687,17 +673,10 @@ fn Pipeline.restart(edit self, kept: Size, pc: Pc, cause: Cause) {
   }
 
   prove @tracks_writers()
-  prove every side: Side, slot: Slot {
-    if @holds(slot) { @producer(side, slot) == (old self).producer(side, slot) }
-  }
-
   prove @has_valid_stages()
   prove @has_addressed(@due())
   prove @has_results()
   prove @has_store_values()
-  prove every side: Side, slot: Slot { @has_operand(side, slot) }
-  prove @has_operands(:left)
-  prove @has_operands(:right)
 }
 
 fn Pipeline.retire(edit self) {
@@ -706,8 +685,6 @@ fn Pipeline.retire(edit self) {
   claim never panics except [count.overflowed]
 
   for _ in 0..@design.width {
-    invariant @is_sound()
-
     if not has(@finished, @window.head) or @retired == @limit { return }
     @retire_oldest()
   }
@@ -739,7 +716,6 @@ inline fn Pipeline.retire_oldest(edit self) {
   @finished &= ~only(slot)
   @window.pop_oldest()
   @retired = count.plus(@retired, 1)
-  prove @state == after(@program, @retired).state
   prove every load in 0..slot_count {
     if @unit.has_read(load) { @is_right(load) }
   } by {
@@ -748,21 +724,18 @@ inline fn Pipeline.retire_oldest(edit self) {
     }
   }
 
-  prove every other in 0..slot_count {
-    @holds(other) == ((old self).holds(other) and other != slot)
+  // An operand that came from this instruction is now in its register, on either side.
+  prove @has_operands(:left) and @has_operands(:right) by {
+    retiring_keeps_operands(old self, self, :left, slot)
+    retiring_keeps_operands(old self, self, :right, slot)
   }
 
-  prove @tracks_writers()
-  prove @has_operands(:left) by { retiring_keeps_operands(old self, self, :left, slot) }
-  prove @has_operands(:right) by { retiring_keeps_operands(old self, self, :right, slot) }
   prove @follows_path(@window.size, @fetch_pc) by {
     retiring_follows_the_path(old self, self, slot)
   }
 
   prove @has_valid_stages()
   prove @has_addressed(0)
-  prove @has_results()
-  prove @has_store_values()
 }
 
 fn Pipeline.number_of(self, slot: Slot) -> Number { count.plus(@retired, @window.age_rank(slot)) }

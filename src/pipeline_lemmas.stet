@@ -1,4 +1,4 @@
-// Why fetching, finishing and retiring keep the pipeline's rules.
+// Why fetching, finishing, canceling and retiring keep the pipeline's rules.
 part of pipeline
 
 // Whether the window has one more instruction, in this slot.
@@ -18,11 +18,6 @@ proof fn fetching_follows_the_path(before: Pipeline, now: Pipeline, slot: Slot) 
     and now.is_from_code(slot)
     and now.pc_after(slot) == now.fetch_pc
   claim now.follows_path(now.window.size, now.fetch_pc)
-
-  unfold before.follows_path(before.window.size, before.fetch_pc)
-  prove every other in 0..slot_count {
-    if other != slot { now.pc_after(other) == before.pc_after(other) }
-  }
 }
 
 proof fn fetching_keeps_operands(before: Pipeline, now: Pipeline, side: Side, slot: Slot) {
@@ -57,7 +52,6 @@ proof fn fetching_keeps_operands(before: Pipeline, now: Pipeline, side: Side, sl
 
   claim now.has_operands(side)
 
-  unfold before.has_operands(side)
   prove every other in 0..slot_count {
     if before.holds(other) { now.producer(side, other) == before.producer(side, other) }
   } by {
@@ -69,23 +63,13 @@ proof fn fetching_keeps_operands(before: Pipeline, now: Pipeline, side: Side, sl
     )
   }
 
-  prove every other in 0..slot_count { now.has_operand(side, other) } by {
-    prove before.has_operand(side, other)
-  }
+  prove every other in 0..slot_count { now.has_operand(side, other) }
 }
 
 // An instruction after a mispredicted branch is either canceled, or has that branch still to come.
 proof fn it_stays_on_the_wrong_path(before: Pipeline, now: Pipeline, finished: Slot, slot: Slot) {
   require now.has_finished(before, finished) and now.holds(slot) and before.is_on_wrong_path(slot)
   claim now.is_on_wrong_path(slot)
-
-  prove every branch in 0..slot_count {
-    if has(before.due(), branch)
-        and before.is_mispredicted(branch)
-        and is_older(before.window.head, branch, slot) {
-      has(now.due(), branch) and now.is_mispredicted(branch)
-    }
-  }
 }
 
 proof fn it_stays_a_collision(
@@ -103,12 +87,40 @@ proof fn it_stays_a_collision(
   require not is_older(before.window.head, store, finished)
   claim now.is_collision(load, store) and has(now.due(), store) == (store != finished)
 
-  prove not before.is_mispredicted(finished)
   prove every i in 0..8 {
     now.unit.supplier(now.window.head, load, i) == before.unit.supplier(now.window.head, load, i)
   }
+}
 
-  prove now.unit.supplies(now.window.head, store, load)
+// An instruction's producers come before it, so none of them is canceled unless it is too.
+proof fn canceling_keeps_operands(before: Pipeline, now: Pipeline, side: Side, canceled: Slots) {
+  spec was = before.operands(side)
+  spec operands = now.operands(side)
+
+  require before.has_operands(side) and now.entries == before.entries and now.state == before.state
+  require now.window.head == before.window.head and now.window.size <= before.window.size
+  require every slot in 0..slot_count { now.holds(slot) == not has(canceled, slot) }
+  require now.finished == before.finished & ~canceled
+  require operands.values == was.values and operands.missing == was.missing & ~canceled
+  require every i in 0..register_count { now.writers[i] == before.writers[i] & ~canceled }
+  require every i in 0..slot_count { operands.readers[i] == was.readers[i] & ~canceled }
+
+  claim now.has_operands(side)
+
+  prove every slot in 0..slot_count {
+    if now.holds(slot) { now.producer(side, slot) == before.producer(side, slot) }
+  } by {
+    newer_slots_are_ignored(
+      now.window.head,
+      before.writers[now.register(side, slot)],
+      now.writers[now.register(side, slot)],
+      slot,
+    )
+  }
+
+  prove every slot in 0..slot_count { now.has_operand(side, slot) } by {
+    prove before.has_operand(side, slot)
+  }
 }
 
 // The oldest instruction took its operands from the registers, and its bytes from memory. So it has
@@ -147,9 +159,6 @@ proof fn the_oldest_runs_in_order(pipeline: Pipeline, slot: Slot) {
   }
 
   instruction = pipeline.entries[slot].instruction
-  unfold pipeline.follows_path(pipeline.window.size, pipeline.fetch_pc)
-  unfold pipeline.has_operands(:left)
-  unfold pipeline.has_operands(:right)
   prove pipeline.holds(slot)
     and pipeline.is_from_code(slot)
     and pipeline.has_operand(:left, slot)
@@ -160,9 +169,6 @@ proof fn the_oldest_runs_in_order(pipeline: Pipeline, slot: Slot) {
   if pipeline.form(slot) == :load {
     oldest_load_reads_memory(pipeline.unit, pipeline.state.memory, slot)
   }
-
-  prove after(pipeline.program, pipeline.retired + 1)
-    == next(pipeline.code, Machine { state: pipeline.state, pc: pipeline.entries[slot].pc })
 }
 
 // Whether the oldest instruction, in this slot, has left the window.
@@ -178,12 +184,6 @@ proof fn retiring_follows_the_path(before: Pipeline, now: Pipeline, slot: Slot) 
   require has_retired(before, now, slot) and before.follows_path(before.window.size, now.fetch_pc)
   require after(now.program, now.retired).pc == before.pc_after(slot)
   claim now.follows_path(now.window.size, now.fetch_pc)
-
-  unfold before.follows_path(before.window.size, now.fetch_pc)
-  prove every other in 0..slot_count {
-    now.window.age_rank(other)
-      == if other == slot { slot_count - 1 } else { before.window.age_rank(other) - 1 }
-  }
 }
 
 // An operand that came from the oldest instruction is now in its register.
@@ -206,7 +206,6 @@ proof fn retiring_keeps_operands(before: Pipeline, now: Pipeline, side: Side, sl
 
   claim now.has_operands(side)
 
-  unfold before.has_operands(side)
   prove every other in 0..slot_count { now.holds(other) == (before.holds(other) and other != slot) }
   prove every other in 0..slot_count {
     if other != slot {
