@@ -53,6 +53,10 @@ None.
   remainder is the dividend. No instruction faults.
 - A target may be an instruction's number in place of a label. A later `.data` overwrites an earlier.
 - Bytecode is refused if a field that its instruction doesn't use isn't zero.
+- A program has at most 2^32 - 1 instructions, which is all that bytecode can count. Longer text is
+  refused.
+- A run panics if a count of cycles, instructions or costs passes 2^56, which is the one exception to
+  rule 6.
 - Without `--limit`, an endless program runs until it's interrupted. At the limit, whatever is still in
   flight is dropped, and doesn't count as canceled.
 - `assemble` refuses an `--out` that is the file named as its program.
