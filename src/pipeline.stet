@@ -388,6 +388,7 @@ inline fn Pipeline.finish_oldest(edit self, collision: (Slot, Slot)?) {
   proved require @is_consistent(@due()) and @will_cancel_wrong_loads(collision) and @due() != 0
   claim @is_consistent(@due())
   claim @will_cancel_wrong_loads(collision)
+  claim before Pipeline.redo(_, redone, blamed) { collision == (redone, blamed) }
   claim never panics except [count.overflowed]
 
   slot = @window.oldest(@due())
@@ -478,13 +479,22 @@ inline fn Pipeline.judge(self, too_early: Slots) -> (Slot, Slot)? {
   load = @window.oldest(too_early)
 
   // An older branch is about to cancel the load anyway.
-  if slots_where(@due() & @window.older_than(load), slot => @is_mispredicted(slot)) != 0 {
+  older = @due() & @window.older_than(load)
+  prove every slot in 0..slot_count {
+    has(older, slot) == (has(@due(), slot) and is_older(@window.head, slot, load))
+  }
+
+  if slots_where(older, slot => @is_mispredicted(slot)) != 0 {
     prove @is_on_wrong_path(load)
     prove every slot in 0..slot_count {
       if has(too_early, slot) { @is_on_wrong_path(slot) }
     }
 
     return none
+  }
+
+  prove every slot in 0..slot_count {
+    if has(@due(), slot) and is_older(@window.head, slot, load) { not @is_mispredicted(slot) }
   }
 
   (load, @window.newest(@due() & @unit.suppliers_of(@window, load)))
