@@ -673,7 +673,6 @@ fn Pipeline.restart(edit self, kept: Size, pc: Pc, cause: Cause) {
   @finished &= ~canceled
   @fetch_pc = pc
   @fetch_resumes = count.plus(@cycle, @design.penalty)
-  prove every slot in 0..slot_count { @holds(slot) == not has(canceled, slot) }
   prove @has_operands(:left) by { canceling_keeps_operands(old self, self, :left, canceled) }
   prove @has_operands(:right) by { canceling_keeps_operands(old self, self, :right, canceled) }
   prove every day in 0..calendar_size {

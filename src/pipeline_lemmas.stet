@@ -86,10 +86,6 @@ proof fn it_stays_a_collision(
     and has(before.due(), finished)
   require not is_older(before.window.head, store, finished)
   claim now.is_collision(load, store) and has(now.due(), store) == (store != finished)
-
-  prove every i in 0..8 {
-    now.unit.supplier(now.window.head, load, i) == before.unit.supplier(now.window.head, load, i)
-  }
 }
 
 // An instruction's producers come before it, so none of them is canceled unless it is too.
@@ -118,9 +114,7 @@ proof fn canceling_keeps_operands(before: Pipeline, now: Pipeline, side: Side, c
     )
   }
 
-  prove every slot in 0..slot_count { now.has_operand(side, slot) } by {
-    prove before.has_operand(side, slot)
-  }
+  prove every slot in 0..slot_count { now.has_operand(side, slot) }
 }
 
 // The oldest instruction took its operands from the registers, and its bytes from memory. So it has
