@@ -1,5 +1,7 @@
 // These tests run the real main on a simulated machine.
-import server/scenarios { CommandResult, read_file, run_command, start_command, write_file }
+import server/scenarios {
+  CommandResult, read_file, read_file_bytes, run_command, start_command, write_file,
+}
 
 const mailbox: [u8] = embed "../examples/mailbox.s"
 const patchwork: [u8] = embed "../examples/patchwork.s"
@@ -31,6 +33,25 @@ test "a program that can't be read is refused" with scenarios {
     expect run_command("list noise") == refusal("noise: this isn't bytecode or text")
     expect run_command("list -", input: "nop")
       == refusal("-: line 1: there's no instruction called 'nop'")
+  })
+}
+
+test "bytecode whose data is cut short isn't run" with scenarios {
+  with_tool(() => {
+    write_file("word.s", ".data 0 1 2 3 4 5 6 7 8\nld8 r1, [0]\n")
+    expect run_command("assemble word.s -o word.bin") == CommandResult {}
+    whole = read_file_bytes("word.bin") else panic("it was saved")
+    write_file("cut.bin", whole[..whole.size - 4])
+    expect run_command("run cut.bin") == refusal("cut.bin: the bytecode is cut short")
+  })
+}
+
+test "two files of bytecode that are joined aren't taken for one" with scenarios {
+  with_tool(() => {
+    expect run_command("assemble one.s -o one.bin") == CommandResult {}
+    whole = read_file_bytes("one.bin") else panic("it was saved")
+    write_file("two.bin", concat([whole, whole]))
+    expect run_command("list two.bin") == refusal("two.bin: the bytecode has bytes after its end")
   })
 }
 
