@@ -59,6 +59,14 @@ pub fn decode(bytes: [u8]) -> Program {
   Program { code, data: bytes[data_start..] }
 }
 
+// A file that has lost its end, or has had more added to it, is never taken for a program.
+pub proof fn the_wrong_length_is_refused(program: Program, bytes: [u8]) {
+  spec whole = encode(program)
+  claim if bytes.size != whole.size and (whole.starts_with(bytes) or bytes.starts_with(whole)) {
+    decode(bytes) fails
+  }
+}
+
 fn encode_instruction(instruction: Instruction) -> u64 {
   claim decode_instruction(result) == instruction
 
