@@ -52,7 +52,9 @@ None.
 - Arithmetic wraps, and a shift uses its count modulo 64. Dividing by zero gives all ones, and its
   remainder is the dividend. No instruction faults.
 - A target may be an instruction's number in place of a label. A later `.data` overwrites an earlier.
-- Bytecode is refused if a field that its instruction doesn't use isn't zero.
+- Bytecode is refused if it's shorter or longer than its header says, or if a field that its
+  instruction doesn't use isn't zero. The first version's files are still read, but never written.
+- An empty file is a program with no instructions.
 - A program has at most 2^32 - 1 instructions, which is all that bytecode can count. Longer text is
   refused.
 - A run panics if a count of cycles, instructions or costs passes 2^56, which is the one exception to

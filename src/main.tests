@@ -36,13 +36,19 @@ test "a program that can't be read is refused" with scenarios {
   })
 }
 
-test "bytecode whose data is cut short isn't run" with scenarios {
+test "bytecode that's cut short isn't run" with scenarios {
   with_tool(() => {
     write_file("word.s", ".data 0 1 2 3 4 5 6 7 8\nld8 r1, [0]\n")
     expect run_command("assemble word.s -o word.bin") == CommandResult {}
     whole = read_file_bytes("word.bin") else panic("it was saved")
     write_file("cut.bin", whole[..whole.size - 4])
     expect run_command("run cut.bin") == refusal("cut.bin: the bytecode is cut short")
+
+    // The shortest of these aren't recognized as bytecode, and are refused as text.
+    for size in 1..whole.size {
+      write_file("cut.bin", whole[..size])
+      expect run_command("run cut.bin").exit_code == 2
+    }
   })
 }
 
