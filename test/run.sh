@@ -23,6 +23,27 @@ expect_exit 0 "$PROGRAM" assemble store.s -o store.bin
 expect_exit 0 "$PROGRAM" list store.bin
 expect_text out 'st2 [r1+8], r2'
 
+# Assembling never replaces its source, however each of the two is reached.
+cp store.s source.s
+ln -s source.s link.s
+ln source.s twin.s
+for program in source.s link.s twin.s /dev/stdin -; do
+  for target in source.s link.s twin.s; do
+    expect_exit 2 "$PROGRAM" assemble "$program" -o "$target" < source.s
+    expect_text err 'would overwrite the program'
+    cmp store.s "$target"
+  done
+done
+
+# Any other file may be made, and then replaced.
+for _ in 1 2; do
+  expect_exit 0 "$PROGRAM" assemble - -o other.bin < source.s
+  cmp store.bin other.bin
+done
+
+expect_exit 0 "$PROGRAM" assemble - -o /dev/stdout < source.s
+cmp store.bin out
+
 expect_exit 2 "$PROGRAM" list missing
 expect_text err 'no such file or folder'
 
