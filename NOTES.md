@@ -61,4 +61,5 @@ None.
   rule 6.
 - Without `--limit`, an endless program runs until it's interrupted. At the limit, whatever is still in
   flight is dropped, and doesn't count as canceled.
-- `assemble` refuses an `--out` that is the file named as its program.
+- `assemble` refuses an `--out` that is its program's file, whether that's named or redirected to
+  standard input. It can't tell which file a pipe comes from.

@@ -95,12 +95,18 @@ fn print_trace(program: Program, options: TraceOptions) {
 }
 
 fn save_bytecode(file: cli.FileOrDash, out: cli.File) {
+  redirected = Stdin.stat_file()  // Standard input only says what file it is until it's read.
   bytes = bytecode.encode(read_program(file))
   {
-    if file.path() is some(source) and io.is_same_file(source, out.path()) {
-      fail Failure.bad_input("--out would overwrite the program")
+    is_source = if file.path() is some(source) {
+      io.is_same_file(source, out.path())
+    } else {
+      redirected is :ok(input)
+        and io.stat(out.path()) is some(output)
+        and output.is_same_file(input)
     }
 
+    if is_source { fail Failure.bad_input("--out would overwrite the program") }
     io.save_or_print(out.path(), add => add(bytes))
   } catch io.Error(e) {
     fail Failure.output_lost("{e}")

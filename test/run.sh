@@ -44,6 +44,10 @@ done
 expect_exit 0 "$PROGRAM" assemble - -o /dev/stdout < source.s
 cmp store.bin out
 
+# A source that can't be reached is bad input, and not lost output.
+ln -s loop.s loop.s
+expect_exit 2 "$PROGRAM" assemble loop.s -o other.bin
+
 expect_exit 2 "$PROGRAM" list missing
 expect_text err 'no such file or folder'
 
