@@ -1,7 +1,24 @@
 # Notes
 
 ## Open questions
-None.
+- **Should a wait count cycles in which the load also lacked a store's value?** It does, though no
+  policy could have read in them, so a pair can rank high and cost almost nothing. In the program
+  below, `wait` is charged 20 needless cycles, and `never-wait` saves one. A wait can likewise be
+  called needed where `never-wait` has no collision. Leaving those cycles out would change the figures
+  for `wait` and `learn`, and when `learn` forgets a pair.
+
+      div r1, r0, 1
+      st8 [8], r1
+      st8 [r1+64], r0
+      ld8 r2, [8]
+
+- **Should a cancellation count in the cycle that reaches `--limit`?** It does, as that cycle runs to
+  its end, so a trace can end with canceled instructions after the last that retires. Stopping at that
+  retirement would count at most one collision or misprediction fewer.
+- **How much damage does rule 6 cover?** Bytecode has no checksum, so that it's easy for other tools
+  to write, and a changed byte may give another valid program. Files in its first version don't say
+  where their data ends, so one that's cut there runs with zeros. They're still read, since they may be
+  a program's only copy. The alternatives are a checksum, and refusing those files.
 
 ## Rules that must always hold
 1. Each byte of a completed load comes from the newest earlier store to that address, or from memory
@@ -39,6 +56,8 @@ None.
   learns that pair alone. A store that's known in a later cycle takes no blame from it.
 - If a cycle has both a collision and a mispredicted branch, only the older of the load and the branch
   is counted, with all of the canceled instructions. If that's the branch, `learn` learns nothing.
+- The stores that a load waits for are chosen when it gets its address. Learning or forgetting a pair
+  after that doesn't change them.
 - A new pair already holds a load that gets its address in the collision's cycle, if that load comes
   after the blamed store.
 - `learn` has room for any number of pairs. It forgets one after `--patience` needless waits in a row,
@@ -59,7 +78,8 @@ None.
   refused.
 - A run panics if a count of cycles, instructions or costs passes 2^56, which is the one exception to
   rule 6.
-- Without `--limit`, an endless program runs until it's interrupted. At the limit, whatever is still in
-  flight is dropped, and doesn't count as canceled.
+- Without `--limit`, an endless program runs until it's interrupted. A run stops at the end of the
+  cycle in which it reaches the limit. Whatever is still in flight then is dropped, and doesn't count
+  as canceled.
 - `assemble` refuses an `--out` that is its program's file, whether that's named or redirected to
   standard input. It can't tell which file a pipe comes from.
