@@ -76,6 +76,9 @@ pub fn decode(bytes: [u8]) -> Program {
 
   var code = List<Instruction>()
   for pc in 0..count {
+    // This is what a Program asks for. Without it, the proof takes a long search.
+    invariant code.size == pc and every earlier in code { earlier.fits(count) }
+
     word = bytes.load_le64(code_start + pc * instruction_size)
     instruction = decode_instruction(word) else fail Damaged.bad_instruction(pc)
     if not instruction.fits(count) { fail Damaged.bad_instruction(pc) }
