@@ -736,7 +736,7 @@ inline fn Pipeline.retire_oldest(edit self) {
   // An operand that came from this instruction is now in its register, on either side.
   prove @has_operands(:left) and @has_operands(:right) by {
     retiring_keeps_operands(old self, self, :left, slot)
-    retiring_keeps_operands(old self, self, :right, slot)
+    retiring_keeps_operands(old self, self, :right, slot)  // The same reason holds for both.
   }
 
   prove @follows_path(@window.size, @fetch_pc) by {
