@@ -1,24 +1,7 @@
 # Notes
 
 ## Open questions
-- **Should a wait count cycles in which the load also lacked a store's value?** It does, though no
-  policy could have read in them, so a pair can rank high and cost almost nothing. In the program
-  below, `wait` is charged 20 needless cycles, and `never-wait` saves one. A wait can likewise be
-  called needed where `never-wait` has no collision. Leaving those cycles out would change the figures
-  for `wait` and `learn`, and when `learn` forgets a pair.
-
-      div r1, r0, 1
-      st8 [8], r1
-      st8 [r1+64], r0
-      ld8 r2, [8]
-
-- **Should a cancellation count in the cycle that reaches `--limit`?** It does, as that cycle runs to
-  its end, so a trace can end with canceled instructions after the last that retires. Stopping at that
-  retirement would count at most one collision or misprediction fewer.
-- **How much damage does rule 6 cover?** Bytecode has no checksum, so that it's easy for other tools
-  to write, and a changed byte may give another valid program. Files in its first version don't say
-  where their data ends, so one that's cut there runs with zeros. They're still read, since they may be
-  a program's only copy. The alternatives are a checksum, and refusing those files.
+There are none.
 
 ## Rules that must always hold
 1. Each byte of a completed load comes from the newest earlier store to that address, or from memory
@@ -31,12 +14,21 @@
 5. The report blames the right pair of instructions, and never calls a wait needless if it prevented
    a collision. A collision is never blamed on a store whose bytes for that load are all overwritten
    by stores that come before the load and are known by the end of that cycle.
-6. A damaged program is refused with a reason, and no program crashes the emulator.
+6. A damaged program is refused with a reason, unless the damage gives another valid program, and no
+   program crashes the emulator.
+7. An ideal load is never charged a needless wait. With every load ideal, nothing collides, even on a
+   wrong path, and the three policies give the same figures.
+8. Every figure from `worth` agrees with `run`, given the same options and those loads ideal. A table
+   that `--top` doesn't cut short ends with 0 still lost.
+9. `--ideal` never changes the final registers or memory. Without it, `run` and `trace` pay nothing
+   for it.
 
 ## Other rules
 - The spec's "byte program" is bytecode in a file.
 - The policies only differ over stores whose address is unknown. A load that's known to need a store's
   bytes waits for its value under all three.
+- A wait counts the cycles in which the load also lacked a store's value, though no policy could have
+  read in them. `worth` gives the true cost.
 - It's a collision even if the late store writes the value that the load already has. Only addresses
   are compared, a byte at a time.
 - A load that's still held after the last store that gives it bytes is known counts as two waits: a
@@ -63,6 +55,17 @@
 - `learn` has room for any number of pairs. It forgets one after `--patience` needless waits in a row,
   and a collision or a needed wait that's blamed on that pair starts the count again. Only a collision
   teaches a new pair.
+- An ideal load ignores the policy and what `learn` learns. It waits for just those stores of unknown
+  address that would give it a byte if the instructions in flight ran one at a time, in the order
+  fetched, even on a wrong path. A store gives no byte that's overwritten between it and the load.
+- An ideal load's stores are chosen for the address that it would have in that order. If an earlier
+  load's stale value makes it collide, it's redone and charged like any other.
+- `--ideal` takes `all`, or loads' positions in decimal with commas between them. Repeats and leading
+  zeros are harmless. A sign, a space, an empty item or `all` among positions makes the list malformed.
+  That, or the first position that holds no load, is named and refused with exit code 2.
+- `worth` picks each row's load from all those, not yet ideal, that the run so far charges with a
+  needless wait or a collision. It takes the one that leaves the fewest cycles, and on a tie the lowest
+  position, even if that saves nothing or costs cycles.
 - Pairs are listed by their total cost, and ties by the load's position and then the store's.
 - The window holds at most 64 instructions. Any number of loads may read in one cycle, and a forwarded
   read takes as long as one from memory.
@@ -72,14 +75,15 @@
   remainder is the dividend. No instruction faults.
 - A target may be an instruction's number in place of a label. A later `.data` overwrites an earlier.
 - Bytecode is refused if it's shorter or longer than its header says, or if a field that its
-  instruction doesn't use isn't zero. The first version's files are still read, but never written.
+  instruction doesn't use isn't zero. It has no checksum. The first version's files are still read,
+  but never written.
 - An empty file is a program with no instructions.
 - A program has at most 2^32 - 1 instructions, which is all that bytecode can count. Longer text is
   refused.
 - A run panics if a count of cycles, instructions or costs passes 2^56, which is the one exception to
   rule 6.
 - Without `--limit`, an endless program runs until it's interrupted. A run stops at the end of the
-  cycle in which it reaches the limit. Whatever is still in flight then is dropped, and doesn't count
-  as canceled.
+  cycle in which it reaches the limit, so a cancellation in that cycle counts. Whatever is still in
+  flight then is dropped, and doesn't count as canceled.
 - `assemble` refuses an `--out` that is its program's file, whether that's named or redirected to
   standard input. It can't tell which file a pipe comes from.
