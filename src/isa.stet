@@ -74,6 +74,18 @@ pub fn Program.initial_state(self) -> State {
   State { registers: [u64(0); register_count], memory: Memory.new(@data) }
 }
 
+pub fn Program.has_load_at(self, pc: Int) -> Bool { @code.get(pc)?.opcode.form == Form.load }
+
+// Returns the positions of all the loads.
+pub fn Program.loads(self) -> Set<Pc> {
+  var loads = Set<Pc>()
+  for pc in 0..@code.size {
+    if @has_load_at(pc) { loads.add(pc) }
+  }
+
+  loads
+}
+
 // Whether the instruction can be part of a program of this size. The fields that it doesn't use
 // have to be zero, so that it never seems to read or write a register that it doesn't.
 pub fn Instruction.fits(self, code_size: Size) -> Bool {

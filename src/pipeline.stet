@@ -8,6 +8,7 @@ part pipeline_rules, pipeline_lemmas
 import ./branch_predictor { BranchPredictor }
 import ./count
 import ./events { Cause, Effect, Event, Fate, Number, Origin }
+import ./foresight { Foresight }
 import ./isa { Form, Instruction, Pc, Program, Register, State, register_count }
 import ./learned_pairs { LearnedPairs, Patience }
 import ./load_store { LoadStoreUnit, oldest_load_reads_memory, retiring_keeps_the_value }
@@ -36,6 +37,7 @@ pub data Design {
   width: Capacity = 4,      // instructions that are fetched, that start and that retire in a cycle
   penalty: Penalty = 8,     // cycles in which nothing is fetched after a cancellation
   patience: Patience = 16,  // needless waits in a row after which a learned pair is forgotten
+  ideal: Set<Pc> = Set(),   // loads that ignore the policy, and wait for just the stores they need
 }
 
 type Entry {
@@ -76,6 +78,7 @@ pub type Pipeline {
   calendar: [Slots; calendar_size] = [u64(0); calendar_size],  // what finishes in each coming cycle
   finished: Slots = 0,
   unit: LoadStoreUnit,
+  foresight: Foresight = Foresight.new(),  // only kept up if some load is ideal
 
   // These are only kept up during a trace.
   is_tracing: Bool = false,
@@ -177,6 +180,25 @@ fn Pipeline.fetch(edit self) {
 
     if @fetch_pc >= @code.size { return }
     @fetch_one()
+    if not @design.ideal.is_empty() { @foresee(@window.slot_at(@window.size - 1)) }
+  }
+}
+
+// Works out what an instruction that has just been fetched would do in order.
+fn Pipeline.foresee(edit self, slot: Slot) {
+  instruction = @entries[slot].instruction
+  (left, right) = (@foreseen(instruction.left, slot), @foreseen(instruction.right, slot))
+  stores = @unit.stores() & @window.older_than(slot)
+  @foresight.run(@window, slot, instruction, left, right, stores, @state.memory)
+}
+
+// Returns what a register would hold if the instructions before this one ran in order.
+fn Pipeline.foreseen(self, register: Register, slot: Slot) -> u64 {
+  writers = @writers[register] & @window.older_than(slot)
+  if writers == 0 {
+    @state.registers[register]
+  } else {
+    @foresight.results[@window.newest(writers)]
   }
 }
 
@@ -535,12 +557,9 @@ inline fn Pipeline.address_load(edit self, load: Slot) {
     and not @unit.has_read(load)
   claim @is_consistent(@due()) and @keeps_loads(old self) and @keeps_suppliers(old self)
 
-  @unit.set_load_address(
-    @window,
-    load,
-    @entries[load].instruction.span(@right.values[load]),
-    @cycle,
-  )
+  Entry { pc, instruction, .. } = @entries[load]
+  foreseen: Slots? = if @design.ideal.has(pc) { @foresight.suppliers[load] } else { none }
+  @unit.set_load_address(@window, load, instruction.span(@right.values[load]), @cycle, foreseen)
 }
 
 // Finishes an instruction that has no result to pass on.

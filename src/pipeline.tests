@@ -1,5 +1,5 @@
 import ./assembler { assemble }
-import ./helpers { crowded_program, valid_program }
+import ./helpers { chasing_program, crowded_program, some_loads, valid_program }
 import ./in_order
 import ./isa { Opcode }
 import ./plain_pipeline { run_model }
@@ -90,8 +90,12 @@ test "a load that passes an unrelated store saves time" {
   expect finished(source, :wait).0 == 47 and finished(source, :never_wait).0 == 27
 }
 
-fn costs_of(source: Str, policy: Policy) -> List<(Int, Int, PairCosts)> {
-  tally_of(source, policy).pairs.map((pair, costs) => (pair.load, pair.store, costs))
+fn costs_of(
+  source: Str,
+  policy: Policy,
+  design: Design = Design {},
+) -> List<(Int, Int, PairCosts)> {
+  tally_of(source, policy, design).pairs.map((pair, costs) => (pair.load, pair.store, costs))
 }
 
 fn needed(cycle_count: Size) -> PairCosts {
@@ -320,4 +324,81 @@ test "a cycle cancels for one cause, and never blames a store that gives the loa
 
     expect pipeline.tally.pairs.values().sum(costs => costs.collisions.times) == collisions
   }
+}
+
+fn with_ideal(loads: [Pc]) -> Design { Design { ideal: Set.of(loads) } }
+
+test "an ideal load waits for just the stores that give it a byte, under any policy" {
+  policy = each(Policy.all)
+  expect costs_of("{slow_store}ld1 r3, [11]", policy, with_ideal([3])) == [(3, 2, needed(20))]
+  expect costs_of("{slow_store}ld1 r3, [12]", policy, with_ideal([3])).is_empty()
+
+  // The slow store is overwritten by one whose address isn't known yet either.
+  covered = "{slow_store}mul r4, r0, 1\nst1 [r4+11], r0\nld1 r3, [11]"
+  expect costs_of(covered, policy, with_ideal([5])) == [(5, 4, needed(3))]
+}
+
+test "an ideal load foresees an address that comes through a store and another load" {
+  source = "div r1, r0, 1\nadd r1, r1, 40\nst1 [0], r1\nld1 r2, [0]\nst1 [r2], r0\nld1 r3, [40]"
+  expect costs_of(source, each(Policy.all), with_ideal([5])) == [(5, 4, needed(23))]
+}
+
+test "an ideal load doesn't take a later store for one that has retired from the same slot" {
+  // By the time that the load has its address, the last store is in the first one's slot.
+  padding = "set r5, 0\n".repeat(slot_count - 3)
+  source = "st1 [8], r0\ndiv r1, r0, 1\nld1 r2, [r1+8]\n{padding}st1 [r2+8], r0"
+  expect costs_of(source, each(Policy.all), with_ideal([2])).is_empty()
+}
+
+fn figures(program: Program, policy: Policy, design: Design) -> (Int, Tally) {
+  var pipeline = Pipeline.new(program, policy, design, 300)
+  pipeline.run()
+  (pipeline.cycle, pipeline.tally)
+}
+
+test "an ideal load never waits needlessly, or changes the result" (seed: u64, machine: Design) {
+  for (program, base) in [(crowded_program(seed), machine), (chasing_program(seed), Design {})] {
+    design = Design { ..base, ideal: some_loads(program, seed) }
+    expect_in_order_result(program, design, 300)
+    for policy in Policy.all {
+      expect figures(program, policy, design).1.pairs
+        .all((pair, costs) => not design.ideal.has(pair.load) or costs.needless_waits.times == 0)
+    }
+  }
+}
+
+test "with every load ideal, nothing collides and the policies agree" (seed: u64, machine: Design) {
+  for (program, base) in [(crowded_program(seed), machine), (chasing_program(seed), Design {})] {
+    design = Design { ..base, ideal: program.loads() }
+    (cycle_count, tally) = figures(program, :never_wait, design)
+    expect tally.pairs.all((_, costs) => costs == PairCosts { needed_waits: costs.needed_waits })
+    expect Policy.all.all(policy => figures(program, policy, design) == (cycle_count, tally))
+  }
+}
+
+test "ideal loads match the plain model's" (
+  seed: u64,
+  window: Capacity,
+  width: Small,
+  penalty: Small,
+) {
+  set_time_limit(120s)
+  program = crowded_program(seed)
+  ideal = some_loads(program, seed)
+  expect_models_costs(program, Design { window, width, penalty: penalty - 1, ideal }, 150)
+}
+
+test "they match with a full window too, where stale values make some of them collide" {
+  set_time_limit(120s)
+  var collisions = 0
+  for seed in 0..150 {
+    program = chasing_program(u64(seed))
+    design = Design { patience: 2, ideal: some_loads(program, u64(seed)) }
+    expect_models_costs(program, design, 300)
+    for pair, costs in figures(program, :never_wait, design).1.pairs {
+      if design.ideal.has(pair.load) { collisions += costs.collisions.times }
+    }
+  }
+
+  expect collisions > 50
 }

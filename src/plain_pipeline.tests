@@ -116,10 +116,7 @@ fn Model.finish(edit self, at: Int) {
 
   Flight { instruction, is_taken, .. } = @flights[at]
   right = @right(at) else panic("it has started")
-  addresses = List.filled_by(
-    instruction.opcode.size,
-    i => (Int(right % 65_536) + instruction.constant + i).floor_mod(65_536),
-  )
+  addresses = touched(instruction, right)
   @flights[at].stage = :finished
   match instruction.opcode.form {
     :move | :arithmetic =>
@@ -132,6 +129,13 @@ fn Model.finish(edit self, at: Int) {
     }
     :branch | :jump | :halt => {}
   }
+}
+
+fn touched(instruction: Instruction, right: u64) -> List<Int> {
+  List.filled_by(
+    instruction.opcode.size,
+    i => (Int(right % 65_536) + instruction.constant + i).floor_mod(65_536),
+  )
 }
 
 fn Flight.is_store(self) -> Bool { @instruction.opcode.form == :store }
@@ -152,12 +156,48 @@ fn Model.address_load(edit self, at: Int, take addresses: List<Int>) {
 }
 
 fn Model.choose_blockers(edit self, at: Int) {
-  @flights[at].blockers = @flights[..at]
-    .filter(flight => flight.is_store() and flight.addresses is none)
-    .filter(
-      store => @policy == :wait or @learned.has(Pair { load: @flights[at].pc, store: store.pc })
-    )
-    .map(store => store.number)
+  load = @flights[at].pc
+  unknown = @flights[..at].filter(flight => flight.is_store() and flight.addresses is none)
+  @flights[at].blockers = if @design.ideal.has(load) {
+    sources = @sources_in_order(at)
+    unknown.map(store => store.number).filter(number => sources.has(number))
+  } else {
+    unknown
+      .filter(store => @policy == :wait or @learned.has(Pair { load, store: store.pc }))
+      .map(store => store.number)
+  }
+}
+
+// Runs the instructions in flight one at a time, from the oldest, and returns a load's sources.
+fn Model.sources_in_order(self, load: Int) -> List<Int> {
+  var registers = @registers, written = Map<Int, (u8, Int)>(), sources = List<Int>()
+  for flight in @flights[..load + 1] {
+    instruction = flight.instruction
+    registers[0] = 0
+    (left, right) = (registers[instruction.left], registers[instruction.right])
+    match instruction.opcode.form {
+      :move | :arithmetic => registers[instruction.destination] = instruction.compute(left, right)
+      :store => for i, address in touched(instruction, right) {
+        written[address] = (left.le_bytes()[i], flight.number)
+      }
+      :load => {
+        addresses = touched(instruction, right)
+        sources = addresses.filter_map(address => written.get(address)?.1)
+        registers[instruction.destination] = 0
+        for i, address in addresses {
+          byte = written.get(address)?.0 else @byte_in_memory(address)
+          registers[instruction.destination] |= u64(byte) << (8 * i)
+        }
+      }
+      :branch | :jump | :halt => {}
+    }
+  }
+
+  sources
+}
+
+fn Model.byte_in_memory(self, address: Int) -> u8 {
+  @written.get(address)?.0 else @program.data.get(address) else 0
 }
 
 fn Model.address_store(edit self, at: Int, take addresses: List<Int>) {
@@ -226,7 +266,7 @@ fn Model.try_to_read(edit self, at: Int) {
       offset = @flights[store].addresses?.find(address) else panic("it writes this address")
       (@left(store) else return).le_bytes()[offset]
     } else {
-      @written.get(address)?.0 else @program.data.get(address) else 0
+      @byte_in_memory(address)
     }
 
     value |= u64(byte) << (8 * i)
