@@ -8,6 +8,7 @@ import ./assembler
 import ./bytecode
 import ./checked_trace
 import ./comparison
+import ./ideal_list
 import ./isa { Program }
 import ./learned_pairs { Patience }
 import ./listing
@@ -32,6 +33,7 @@ data MachineOptions {
   penalty: Penalty = usual.penalty,     // cycles until fetching resumes after a cancellation
   patience: Patience = usual.patience,  // needless waits in a row until a pair is forgotten
   limit: Size?,                         // stop after N instructions
+  ideal: Text?,                         // loads that never guess: all, or positions such as 2,11
 }
 
 data RunOptions {
@@ -50,13 +52,19 @@ data AssembleOptions {
 }
 
 Command is cli.Cli
-MachineOptions is cli.Cli
+MachineOptions is cli.Cli { ideal as "--ideal LIST" }
 RunOptions is cli.Cli
 TraceOptions is cli.Cli { policy as "--policy" }
 AssembleOptions is cli.Cli { out as "-o --out" }
 
-fn MachineOptions.design(self) -> Design {
-  Design { window: @window, width: @width, penalty: @penalty, patience: @patience }
+fn MachineOptions.design(self, program: Program) -> Design {
+  design = Design { window: @window, width: @width, penalty: @penalty, patience: @patience }
+  list = @ideal else return design
+  ideal = ideal_list.parse(list, program) catch e {
+    fail Failure.bad_input("--ideal: {e.message()}")
+  }
+
+  Design { ..design, ideal }
 }
 
 // The ways that a command can fail. Each one holds the message for the user.
@@ -77,13 +85,13 @@ fn print(text: Str) {
 }
 
 fn print_comparison(program: Program, options: RunOptions) {
-  runs = comparison.compare(program, options.machine.design(), options.machine.limit)
+  runs = comparison.compare(program, options.machine.design(program), options.machine.limit)
   print(report.report(program.code, runs, options.top))
   if options.memory { print(report.memory_dump(runs[0].state.memory)) }
 }
 
 fn print_trace(program: Program, options: TraceOptions) {
-  (design, limit) = (options.machine.design(), options.machine.limit)
+  (design, limit) = (options.machine.design(program), options.machine.limit)
   io.with_stdout(add => {
     add(trace.heading)
     checked_trace.follow(program, options.policy, design, limit, event => {
