@@ -44,6 +44,13 @@ pub fn compare(program: Program, design: Design, limit: Size?) -> List<Run> {
   runs
 }
 
+// Runs the same policy afresh with another design.
+pub fn rerun(program: Program, earlier: Run, design: Design, limit: Size?) -> Run {
+  run = run_policy(program, earlier.policy, design, limit)
+  if run.state != earlier.state { panic("a design changed the program's result") }
+  run
+}
+
 fn run_policy(program: Program, policy: Policy, design: Design, limit: Size?) -> Run {
   claim result.policy == policy and is_result(program, limit, result.state)
   claim result.tally.is_about(program.code.size)

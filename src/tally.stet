@@ -1,5 +1,6 @@
 // What a run cost, and which instructions were responsible.
 import ./count
+import ./isa { Pc }
 import ./policy { Pair, Wait }
 
 // How often something happened, and how many cycles or instructions that came to.
@@ -25,6 +26,16 @@ pub data Tally {
 // Whether every pair is in a program of this size.
 pub spec fn Tally.is_about(self, code_size: Int) -> Bool {
   every pair, _ in @pairs { pair.load < code_size and pair.store < code_size }
+}
+
+// Returns the loads that have had a needless wait or a collision.
+pub fn Tally.charged_loads(self) -> Set<Pc> {
+  var loads = Set<Pc>()
+  for pair, costs in @pairs {
+    if costs.needless_waits.times > 0 or costs.collisions.times > 0 { loads.add(pair.load) }
+  }
+
+  loads
 }
 
 pub fn Tally.add_collision(edit self, pair: Pair, canceled: Size) {
