@@ -16,11 +16,13 @@ import ./pipeline { Capacity, Design, Penalty }
 import ./policy { Policy }
 import ./report
 import ./trace
+import ./worth
 
 // Emulates a processor whose loads may overtake earlier stores.
 // A PROGRAM is a file of bytecode or assembly text, or - for standard input.
 type Command =
   | run(program: cli.FileOrDash, RunOptions)  // compare the three policies
+  | worth(program: cli.FileOrDash, WorthOptions)  // say what each load really costs
   | trace(program: cli.FileOrDash, TraceOptions)  // follow one policy, an instruction at a time
   | assemble(program: cli.FileOrDash, AssembleOptions)  // write a program as bytecode
   | list(program: cli.FileOrDash)  // print a program as assembly text
@@ -42,6 +44,11 @@ data RunOptions {
   memory: Bool,   // print the final memory too
 }
 
+data WorthOptions {
+  machine: MachineOptions,
+  top: Size = 5,  // loads to list for each policy
+}
+
 data TraceOptions {
   machine: MachineOptions,
   policy: Policy = :learn,  // when loads wait
@@ -54,6 +61,7 @@ data AssembleOptions {
 Command is cli.Cli
 MachineOptions is cli.Cli { ideal as "--ideal LIST" }
 RunOptions is cli.Cli
+WorthOptions is cli.Cli
 TraceOptions is cli.Cli { policy as "--policy" }
 AssembleOptions is cli.Cli { out as "-o --out" }
 
@@ -90,6 +98,11 @@ fn print_comparison(program: Program, options: RunOptions) {
   if options.memory { print(report.memory_dump(runs[0].state.memory)) }
 }
 
+fn print_worth(program: Program, options: WorthOptions) {
+  (design, limit) = (options.machine.design(program), options.machine.limit)
+  print(report.worth_report(program.code, worth.assess(program, design, limit, options.top)))
+}
+
 fn print_trace(program: Program, options: TraceOptions) {
   (design, limit) = (options.machine.design(program), options.machine.limit)
   io.with_stdout(add => {
@@ -124,6 +137,7 @@ fn save_bytecode(file: cli.FileOrDash, out: cli.File) {
 fn perform(command: Command) {
   match command {
     :run(file, options) => print_comparison(read_program(file), options)
+    :worth(file, options) => print_worth(read_program(file), options)
     :trace(file, options) => print_trace(read_program(file), options)
     :assemble(file, options) => save_bytecode(file, options.out)
     :list(file) => print(listing.listing(read_program(file)))

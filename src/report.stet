@@ -6,6 +6,7 @@ import ./isa { Instruction, Pc, Registers }
 import ./listing { assembly, data_lines }
 import ./memory { Memory }
 import ./tally { Cost, PairCosts }
+import ./worth { Ranking, Worth }
 
 table Charge     | title: Str       | unit: Str {
   needed_waits   | "needed waits"   | "cycles held"
@@ -117,11 +118,15 @@ fn culprits(code: [Instruction], run: Run, charge: Charge, top: Size) -> Text? {
 fn cite(code: [Instruction], pc: Pc) -> Text { "{pc}: {assembly(code[pc])}" }
 
 fn ending(run: Run) -> Text {
+  "{how_it_ended(run)}\nAll three policies left the same registers and memory.\n"
+    + register_table(run.state.registers)
+}
+
+fn how_it_ended(run: Run) -> Text {
   instructions =
     "{run.instructions.with_commas()} instruction{if run.instructions == 1 { "" } else { "s" }}"
   how = if run.has_ended { "The program ended" } else { "The limit stopped the program" }
-  "{how} after {instructions}.\nAll three policies left the same registers and memory.\n"
-    + register_table(run.state.registers)
+  "{how} after {instructions}."
 }
 
 fn register_table(registers: Registers) -> Text {
@@ -133,6 +138,36 @@ fn register_table(registers: Registers) -> Text {
   }
 
   format_table(rows, [:left, :left, :right])
+}
+
+// Says how far each policy is from the ideal run, and what each of its picks saves.
+pub fn worth_report(code: [Instruction], worth: Worth) -> Text {
+  require worth.rankings.size > 0
+
+  var text = "{how_it_ended(worth.rankings[0].run)}\n"
+  text.add("With every load ideal, it takes {worth.ideal_cycles.with_commas()} cycles.\n")
+  for ranking in worth.rankings { text.add("\n{savings(code, ranking, worth.ideal_cycles)}") }
+  text
+}
+
+// A load that reads sooner can delay other work, so any of these differences may be negative.
+fn savings(code: [Instruction], ranking: Ranking, ideal_cycles: Size) -> Text {
+  var cycles = ranking.run.cycles
+  lost = cycles - ideal_cycles
+  title = "{ranking.run.policy.label}: {cycles.with_commas()} cycles, {lost.with_commas()} lost\n"
+  if ranking.picks.is_empty() { return title }
+
+  var rows: List<List<Text>> = [["saves", "still lost", "load"]]
+  for pick in ranking.picks {
+    rows.push([
+      (cycles - pick.cycles).with_commas(),
+      (pick.cycles - ideal_cycles).with_commas(),
+      cite(code, pick.load),
+    ])
+    cycles = pick.cycles
+  }
+
+  title + format_table(rows, [:right, :right])
 }
 
 // Leaves out the rows that are all zero.

@@ -34,3 +34,16 @@ cmp long_program.bin again.bin
 "$PROGRAM" run long_program.bin > out
 expect_line '^r1 .* 250000$'
 expect_line '^collisions +0 +250,000 +250,000$'
+
+# That's too many candidates to try, but the totals take only one more run.
+"$PROGRAM" worth long_program.bin --top 0 > out
+expect_line '^With every load ideal, it takes'
+"$PROGRAM" run long_program.bin --ideal all > out
+expect_line '^collisions +0 +0 +0$'
+
+# With a thousand of them, two policies each have two rows to fill.
+head -n 4000 long_program.s | "$PROGRAM" worth - --top 2 > out
+[ "$(grep -c ': ld4 r3, \[8\]$' out)" -eq 4 ]
+
+"$PROGRAM" worth long_run.s --limit 3000000 > out
+expect_line '^ *[0-9,]+ +0  3: ld8 r3, \[8\]$'
