@@ -46,7 +46,17 @@ pub fn compare(program: Program, design: Design, limit: Size?) -> List<Run> {
 
 // Runs the same policy afresh with another design.
 pub fn rerun(program: Program, earlier: Run, design: Design, limit: Size?) -> Run {
+  proved require is_result(program, limit, earlier.state)
+
+  // No design changes the final registers or memory, whichever loads it makes ideal.
+  claim result.policy == earlier.policy and result.state == earlier.state
+  claim is_result(program, limit, result.state) and result.tally.is_about(program.code.size)
+  claim never panics except [count.overflowed]
+
   run = run_policy(program, earlier.policy, design, limit)
+  proof has_one_result(program, limit, run.state, earlier.state)
+
+  // As in `compare`, this is a second line of defense.
   if run.state != earlier.state { panic("a design changed the program's result") }
   run
 }

@@ -12,6 +12,14 @@ pub fn Problem.message(self) -> Text {
 }
 
 pub fn parse(list: Str, program: Program) -> Set<Pc> {
+  claim if succeeds {
+    every pc in result {
+      pc < program.code.size and program.code[pc].opcode.form == :load
+    }
+  }
+
+  claim never panics
+
   if list == "all" { return program.loads() }
   if list.split(',').any(item => item.is_empty() or not item.bytes.all(byte => byte.is_digit())) {
     fail Problem.malformed(list)

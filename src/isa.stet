@@ -78,6 +78,10 @@ pub fn Program.has_load_at(self, pc: Int) -> Bool { @code.get(pc)?.opcode.form =
 
 // Returns the positions of all the loads.
 pub fn Program.loads(self) -> Set<Pc> {
+  claim every pc: Pc {
+    result.has(pc) == (pc < @code.size and @code[pc].opcode.form == :load)
+  }
+
   var loads = Set<Pc>()
   for pc in 0..@code.size {
     if @has_load_at(pc) { loads.add(pc) }

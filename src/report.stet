@@ -143,6 +143,8 @@ fn register_table(registers: Registers) -> Text {
 // Says how far each policy is from the ideal run, and what each of its picks saves.
 pub fn worth_report(code: [Instruction], worth: Worth) -> Text {
   require worth.rankings.size > 0
+  proved require every ranking in worth.rankings { ranking.is_about(code.size) }
+  claim never panics
 
   var text = "{how_it_ended(worth.rankings[0].run)}\n"
   text.add("With every load ideal, it takes {worth.ideal_cycles.with_commas()} cycles.\n")

@@ -30,6 +30,12 @@ pub spec fn Tally.is_about(self, code_size: Int) -> Bool {
 
 // Returns the loads that have had a needless wait or a collision.
 pub fn Tally.charged_loads(self) -> Set<Pc> {
+  claim every load: Pc {
+    result.has(load) == any pair, costs in @pairs {
+      pair.load == load and costs.needless_waits.times + costs.collisions.times > 0
+    }
+  }
+
   var loads = Set<Pc>()
   for pair, costs in @pairs {
     if costs.needless_waits.times > 0 or costs.collisions.times > 0 { loads.add(pair.load) }

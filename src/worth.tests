@@ -56,7 +56,7 @@ test "picks that aren't cut short leave nothing lost" (seed: u64, machine: Desig
 
 test "every candidate is tried, however many there are, and a tie goes to the lowest" {
   // Each load is held needlessly, and only the last one delays anything that matters.
-  count = 2 * part_count + 1
+  count = 2 * batch_size + 1
   block = "div r1, r1, 1\nst1 [r1], r0\nld1 r2, [8]\n"
   program = assemble("{block.repeat(count)}div r2, r2, 1")
   picks = assess(program, Design {}, none, 2).rankings[0].picks
