@@ -54,9 +54,9 @@ pub fn rerun(program: Program, earlier: Run, design: Design, limit: Size?) -> Ru
   claim never panics except [count.overflowed]
 
   run = run_policy(program, earlier.policy, design, limit)
-  proof has_one_result(program, limit, run.state, earlier.state)
 
-  // As in `compare`, this is a second line of defense.
+  // A program has one result, so the check below never fails. It's a second line of defense.
+  proof has_one_result(program, limit, run.state, earlier.state)
   if run.state != earlier.state { panic("a design changed the program's result") }
   run
 }

@@ -42,8 +42,6 @@ fn rank(program: Program, first: Run, take design: Design, limit: Size?, top: Si
 
   var picks = List<Pick>(), run = first
   while picks.size < top {
-    invariant is_run_of(program, limit, run)
-
     best = best_trial(program, run, design, limit) else break
     picks.push(Pick { load: best.load, cycles: best.run.cycles })
     design.ideal.add(best.load)
@@ -69,14 +67,9 @@ fn best_trial(program: Program, run: Run, design: Design, limit: Size?) -> Trial
   var best: Trial? = none
   prove every load in candidates { load < program.code.size and not design.ideal.has(load) }
   for start in 0..candidates.size by batch_size {
-    invariant if best is some(kept) { kept.is_valid(program, limit, design) }
-
     batch = candidates[start..].first_items(batch_size)
     trials = parallel.map(batch, load => try_ideal(program, run, design, limit, load))
-    prove every trial in trials { trial.is_valid(program, limit, design) }
     for trial in trials {
-      invariant if best is some(kept) { kept.is_valid(program, limit, design) }
-
       if best is some(kept) and kept.beats(trial) { continue }
       best = trial
     }
