@@ -22,6 +22,9 @@ There are none.
    that `--top` doesn't cut short ends with 0 still lost.
 9. `--ideal` never changes the final registers or memory. Without it, `run` and `trace` pay nothing
    for it.
+10. With `--max-wait N`, no policy holds a load for more than N cycles. Without it there's no timer,
+    and no command is slower for it.
+11. With `--max-wait 0`, all three policies give the figures that `never-wait` gives without it.
 
 ## Other rules
 - The spec's "byte program" is bytecode in a file.
@@ -34,6 +37,15 @@ There are none.
 - A load that's still held after the last store that gives it bytes is known counts as two waits: a
   needed one that's blamed on that store, and a needless one that's blamed on the store that it was
   held for last.
+- `--max-wait` takes a whole number from 0 to 10,000. A load's timer starts in the cycle in which it
+  gets its address, and afresh if it's redone. If the policy still holds it N cycles later, it gives up
+  in that cycle. Stores whose addresses become known in that cycle are in time.
+- A needless wait that ends by giving up is blamed on the newest store that the load was still held
+  for, which isn't one that was just in time. It counts toward `--patience`.
+- A load that gives up still waits for the value of a store that it's known to need. It has passed no
+  store until it reads, so one that becomes known before then is no collision. Nor does that store make
+  the wait needed, since the wait had ended and prevented nothing.
+- A load that has given up and read can collide like any other, even under `wait`.
 - A store that becomes known in the cycle in which a wait ends became known during that wait, whether
   or not the load was held for it, and whatever the stores' order. If it gives the load a byte, the
   whole wait was needed, and if it gives none, it changes nothing.
@@ -58,6 +70,7 @@ There are none.
 - An ideal load ignores the policy and what `learn` learns. It waits for just those stores of unknown
   address that would give it a byte if the instructions in flight ran one at a time, in the order
   fetched, even on a wrong path. A store gives no byte that's overwritten between it and the load.
+- An ideal load has no timer, since it isn't the policy that holds it, and giving up would break rule 7.
 - An ideal load's stores are chosen for the address that it would have in that order. If an earlier
   load's stale value makes it collide, it's redone and charged like any other.
 - `--ideal` takes `all`, or loads' positions in decimal with commas between them. Repeats and leading
