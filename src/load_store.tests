@@ -19,7 +19,13 @@ data Outcome {
 }
 
 // Runs a program of some stores and then a load. The stores have their values from the start.
-fn play(policy: Policy, stores: [Store], load: Access, head: Slot) -> Outcome {
+fn play(
+  policy: Policy,
+  stores: [Store],
+  load: Access,
+  head: Slot,
+  max_wait: MaxWait? = none,
+) -> Outcome {
   var learned = LearnedPairs.new(stores.size + 1, 1)
   for pc, store in stores {
     if store.is_learned {
@@ -46,6 +52,7 @@ fn play(policy: Policy, stores: [Store], load: Access, head: Slot) -> Outcome {
     }
 
     if load.known == cycle { unit.set_load_address(ring, load_slot, load.span(), cycle) }
+    if max_wait is some(cycles) { unit.give_up_long_waits(ring, cycle, cycles) }
     if unit.read_ready_loads(ring, contents) != 0 { read_cycles.push(cycle) }
   }
 
@@ -58,10 +65,12 @@ test "a cycle of waiting is needed just if reading in it would have collided" (
   drafts: List<Store>,
   load: Access,
   head: Slot,
+  timer: Cycle,
 ) {
   stores = drafts.first_items(slot_count - 1)
+  max_wait: MaxWait? = each(none, timer)
   for policy in Policy.all {
-    actual = play(policy, stores, load, head)
+    actual = play(policy, stores, load, head, max_wait)
     var needed = 0, needless = 0, blamed: Pc? = none
     for cycle in load.known..actual.read {
       hasty = play(:never_wait, stores, Access { ..load, known: cycle }, head)
@@ -76,6 +85,19 @@ test "a cycle of waiting is needed just if reading in it would have collided" (
     expect actual.waits.filter(wait => wait.is_needed).sum(wait => wait.cycles) == needed
     expect actual.waits.filter(wait => not wait.is_needed).sum(wait => wait.cycles) == needless
     expect actual.waits.first_where(wait => wait.is_needed)?.pair.store == blamed
+  }
+}
+
+test "a load reads when its stores are known or its time is up, whichever is sooner" (
+  drafts: List<Store>,
+  load: Access,
+  head: Slot,
+  max_wait: Cycle,
+) {
+  stores = drafts.first_items(slot_count - 1)
+  for policy in Policy.all {
+    expect play(policy, stores, load, head, max_wait).read
+      == min(play(policy, stores, load, head).read, load.known + max_wait)
   }
 }
 

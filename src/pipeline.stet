@@ -16,7 +16,7 @@ import ./meaning {
   Machine, after, can_reach, has_newest_bytes, is_result, loads_have_the_newest_bytes, next,
   stops_after,
 }
-import ./policy { Pair, Policy }
+import ./policy { MaxWait, Pair, Policy }
 import ./tally { Tally }
 import ./window {
   Slot, Slots, Window, each_slot, has, is_older, newest_before, only, slot_count, slots_where,
@@ -33,11 +33,12 @@ pub type Capacity = Int where 1 <= it <= slot_count
 pub type Penalty = Int where 0 <= it <= 1000
 
 pub data Design {
-  window: Capacity = 64,    // instructions in flight
-  width: Capacity = 4,      // instructions that are fetched, that start and that retire in a cycle
-  penalty: Penalty = 8,     // cycles in which nothing is fetched after a cancellation
+  window: Capacity = 64,  // instructions in flight
+  width: Capacity = 4,  // instructions that are fetched, that start and that retire in a cycle
+  penalty: Penalty = 8,  // cycles in which nothing is fetched after a cancellation
   patience: Patience = 16,  // needless waits in a row after which a learned pair is forgotten
-  ideal: Set<Pc> = Set(),   // loads that ignore the policy, and wait for just the stores they need
+  max_wait: MaxWait? = none,  // cycles after which a load that the policy holds gives up
+  ideal: Set<Pc> = Set(),  // loads that ignore the policy, and wait for just the stores they need
 }
 
 type Entry {
@@ -166,6 +167,7 @@ fn Pipeline.speculate(edit self) {
   claim identical(@state, old @state)
 
   @finish_due()
+  if @design.max_wait is some(max_wait) { @unit.give_up_long_waits(@window, @cycle, max_wait) }
   @read_ready_loads()
   @start_ready()
   if @cycle >= @fetch_resumes { @fetch() }

@@ -402,3 +402,131 @@ test "they match with a full window too, where stale values make some of them co
 
   expect collisions > 50
 }
+
+fn with_timer(max_wait: MaxWait) -> Design { Design { max_wait } }
+
+fn collided(canceled: Size) -> PairCosts {
+  PairCosts { collisions: Cost { times: 1, total: canceled } }
+}
+
+test "a store that's known as the time runs out is in time, and one a cycle later collides" {
+  expect costs_of("{slow_store}ld1 r3, [11]", :wait, with_timer(20)) == [(3, 2, needed(20))]
+  expect costs_of("{slow_store}ld1 r3, [11]", :wait, with_timer(19)) == [(3, 2, collided(1))]
+}
+
+test "a load that gives up blames the newest store that's still unknown" {
+  // Store 5 is the newest, and is known 19 cycles into the wait. Store 4 takes 4 more.
+  source =
+    "set r2, -1\ndiv r1, r0, 1\nmul r4, r1, 1\nst1 [r4+20], r2\nst1 [r4+21], r2\nst1 [r1+8], r2\n"
+  expect costs_of("{source}ld1 r3, [0]", :wait, with_timer(18)) == [(6, 5, needless(18))]
+  expect costs_of("{source}ld1 r3, [0]", :wait, with_timer(19)) == [(6, 4, needless(19))]
+
+  // What a store has made needed stays so.
+  expect costs_of("{source}ld1 r3, [8]", :wait, with_timer(19)) == [(6, 5, needed(19))]
+  expect costs_of("{source}ld1 r3, [8]", :wait, with_timer(21))
+    == [(6, 5, needed(19)), (6, 4, needless(2))]
+}
+
+test "a load that's redone has a fresh timer" {
+  // It collides with the first store, and then waits all over again for the second.
+  source = "{slow_store}div r4, r1, 1\nst1 [r4+20], r2\nld1 r3, [8]"
+  expect costs_of(source, :wait, with_timer(5)) == [(5, 2, collided(1)), (5, 4, needless(5))]
+}
+
+test "a load that gives up still waits for a value, and can't collide until it has read" {
+  // Its second byte comes from a store whose value is later than the slow store's address.
+  source = "{slow_store}div r4, r1, 1\nst1 [12], r4\nld2 r3, [11]"
+  expect costs_of(source, :wait, with_timer(5)) == [(5, 2, needless(5))]
+  expect finished(source, :wait, with_timer(5)).0 == finished(source, :never_wait).0
+}
+
+test "an ideal load never gives up" {
+  design = Design { ..with_ideal([3]), max_wait: each(0, 5) }
+  expect costs_of("{slow_store}ld1 r3, [11]", each(Policy.all), design) == [(3, 2, needed(20))]
+}
+
+// A generated Design's timer is seldom short enough to run out.
+type ShortWait = Int where 0 <= it <= 40
+
+// Returns two programs and machines, in which some loads may be ideal.
+fn timed_runs(seed: u64, machine: Design, max_wait: MaxWait) -> List<(Program, Design)> {
+  [(crowded_program(seed), machine), (chasing_program(seed), Design { patience: 2 })].map(
+    ((program, base)) => {
+      ideal = if seed % 3 == 0 { some_loads(program, seed) } else { Set<Pc>() }
+      (program, Design { ..base, max_wait, ideal })
+    }
+  )
+}
+
+test "no policy holds a load for longer than the timer" (
+  seed: u64,
+  machine: Design,
+  max_wait: ShortWait,
+) {
+  for (program, design) in timed_runs(seed, machine, max_wait) {
+    expect_in_order_result(program, design, 200)
+    for policy in Policy.all {
+      var pipeline = Pipeline.new(program, policy, design, 200)
+      pipeline.run_with_trace(event => {
+        :retired(:loaded(_, _, _, waits)) = event.fate else return
+        if design.ideal.has(event.pc) {
+          expect waits.all(wait => wait.is_needed)
+        } else {
+          expect waits.sum(wait => wait.cycles) <= max_wait
+        }
+      })
+    }
+  }
+}
+
+test "a timer of 0 makes every policy never-wait" (seed: u64, machine: Design) {
+  for (program, design) in timed_runs(seed, machine, 0) {
+    expected = figures(program, :never_wait, Design { ..design, max_wait: none })
+    expect Policy.all.all(policy => figures(program, policy, design) == expected)
+  }
+}
+
+test "a timer changes nothing if it's too long to run out, or every load is ideal" (
+  seed: u64,
+  machine: Design,
+  max_wait: ShortWait,
+) {
+  for (program, long) in timed_runs(seed, machine, 10_000) {
+    for design in [long, Design { ..long, max_wait, ideal: program.loads() }] {
+      untimed = Design { ..design, max_wait: none }
+      expect Policy.all.all(
+        policy => figures(program, policy, design) == figures(program, policy, untimed)
+      )
+    }
+  }
+}
+
+test "loads that give up match the plain model's" (
+  seed: u64,
+  window: Capacity,
+  width: Small,
+  penalty: Small,
+  patience: Small,
+  max_wait: ShortWait,
+) {
+  set_time_limit(120s)
+  machine = Design { window, width, penalty: penalty - 1, patience }
+  for (program, design) in timed_runs(seed, machine, max_wait) {
+    expect_models_costs(program, design, 100)
+  }
+}
+
+test "they match for every short timer with a full window, where waiting has every kind of cost" {
+  set_time_limit(120s)
+  var costs = List<PairCosts>()
+  for seed in 0..120 {
+    for (program, design) in timed_runs(u64(seed), Design { patience: 2 }, seed % 40) {
+      expect_models_costs(program, design, 300)
+      costs.append(figures(program, :wait, design).1.pairs.values())
+    }
+  }
+
+  expect costs.sum(each => each.collisions.times) > 200
+  expect costs.sum(each => each.needed_waits.times) > 200
+  expect costs.sum(each => each.needless_waits.times) > 200
+}

@@ -248,8 +248,18 @@ fn Model.review_wait(edit self, at: Int, sources: [Int]) {
   @flights[at].last_supplier = @flights[newest - @retired].pc
 }
 
+// The timer is just the count of the cycles for which the load has been held.
+fn Model.give_up_if_late(edit self, at: Int) {
+  Flight { pc, held_cycles, .. } = @flights[at]
+  if held_cycles != @design.max_wait or @design.ideal.has(pc) { return }
+  newest = @flights[at].blockers.max() else return
+  @flights[at].last_blocker = @flights[newest - @retired].pc
+  @flights[at].blockers = []
+}
+
 fn Model.try_to_read(edit self, at: Int) {
   if @flights[at].stage != :addressed { return }
+  @give_up_if_late(at)
   sources = @sources(at)
   @review_wait(at, sources)
   @flights[at].sources = sources

@@ -7,6 +7,9 @@ pub table Policy | label: Str {
   learn          | "learn"       // wait only for the stores that this load has collided with
 }
 
+// The most cycles for which a policy may hold a load.
+pub type MaxWait = Int where 0 <= it <= 10_000
+
 // A load and a store of the program, by their positions.
 pub data Pair { load: Pc, store: Pc }
 
