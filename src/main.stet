@@ -13,7 +13,7 @@ import ./isa { Program }
 import ./learned_pairs { Patience }
 import ./listing
 import ./pipeline { Capacity, Design, Penalty }
-import ./policy { Policy }
+import ./policy { MaxWait, Policy }
 import ./report
 import ./trace
 import ./worth
@@ -34,6 +34,7 @@ data MachineOptions {
   width: Capacity = usual.width,        // instructions fetched, started and retired per cycle
   penalty: Penalty = usual.penalty,     // cycles until fetching resumes after a cancellation
   patience: Patience = usual.patience,  // needless waits in a row until a pair is forgotten
+  max_wait: MaxWait?,                   // cycles until a load that the policy holds gives up
   limit: Size?,                         // stop after N instructions
   ideal: Text?,                         // loads that never guess: all, or positions such as 2,11
 }
@@ -66,7 +67,14 @@ TraceOptions is cli.Cli { policy as "--policy" }
 AssembleOptions is cli.Cli { out as "-o --out" }
 
 fn MachineOptions.design(self, program: Program) -> Design {
-  design = Design { window: @window, width: @width, penalty: @penalty, patience: @patience }
+  design = Design {
+    window: @window,
+    width: @width,
+    penalty: @penalty,
+    patience: @patience,
+    max_wait: @max_wait,
+  }
+
   list = @ideal else return design
   ideal = ideal_list.parse(list, program) catch e {
     fail Failure.bad_input("--ideal: {e.message()}")

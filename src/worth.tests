@@ -33,7 +33,8 @@ type Top = Int where 0 <= it <= 6
 test "the picks are the plain model's" (seed: u64, window: Capacity, top: Top, has_ideal: Bool) {
   set_time_limit(120s)
   program = if seed % 2 == 0 { crowded_program(seed) } else { chasing_program(seed) }
-  design = Design { window, ideal: if has_ideal { some_loads(program, seed) } else { Set() } }
+  ideal = if has_ideal { some_loads(program, seed) } else { Set<Pc>() }
+  design = Design { window, ideal, max_wait: each(none, Int(seed % 25)) }
   worth = assess(program, design, 60, top)
   for i, policy in Policy.all {
     expect worth.ideal_cycles
@@ -46,7 +47,11 @@ test "the picks are the plain model's" (seed: u64, window: Capacity, top: Top, h
 test "picks that aren't cut short leave nothing lost" (seed: u64, machine: Design, limit: u8) {
   set_time_limit(120s)
   program = if seed % 2 == 0 { crowded_program(seed) } else { chasing_program(seed) }
-  for design in [machine, Design { patience: 2 }] {
+  for design in [
+    machine,
+    Design { patience: 2 },
+    Design { patience: 2, max_wait: Int(seed % 25) },
+  ] {
     worth = assess(program, design, limit, program.code.size)
     for ranking in worth.rankings {
       expect (ranking.picks.last()?.cycles else ranking.run.cycles) == worth.ideal_cycles

@@ -24,6 +24,11 @@ expect_line '^collisions +0 +2,000,000 +1$'
 "$PROGRAM" trace long_run.s --limit 600000 | tail -n 100 > out
 expect_line '^#599999 '
 
+# With a timer that's shorter than the division, every round collides under every policy.
+"$PROGRAM" run long_run.s --max-wait 5 > out
+expect_line '^r4 .* 2000001000000$'
+expect_line '^collisions +2,000,000 +2,000,000 +2,000,000$'
+
 # A million instructions with no loop, in which every load has a store of its own to collide with.
 awk 'BEGIN {
   for (i = 0; i < 250000; i++) print "div r2, r0, 1\nst4 [r2+8], r1\nld4 r3, [8]\nadd r1, r3, 1"
@@ -34,6 +39,7 @@ cmp long_program.bin again.bin
 "$PROGRAM" run long_program.bin > out
 expect_line '^r1 .* 250000$'
 expect_line '^collisions +0 +250,000 +250,000$'
+"$PROGRAM" run long_program.bin --max-wait 10000 | cmp - out
 
 # That's too many candidates to try, but the totals take only one more run.
 "$PROGRAM" worth long_program.bin --top 0 > out
