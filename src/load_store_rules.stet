@@ -15,6 +15,23 @@ pub spec fn LoadStoreUnit.is_waiting(self, load: Slot) -> Bool {
   has(@held_loads, load) or has(@starved_loads, load) or has(@ready_loads, load)
 }
 
+// Whether it's a load that's still to be held when this cycle's loads read.
+pub spec fn LoadStoreUnit.is_held(self, load: Slot) -> Bool {
+  has(@held_loads, load) and not has(@ready_loads, load)
+}
+
+// Whether a load has a timer, and holding it in this cycle would make more than `max_wait` cycles.
+pub spec fn LoadStoreUnit.is_overdue(self, load: Slot, cycle: Int, max_wait: Int) -> Bool {
+  not @holds[load].is_ideal and cycle + 1 > @holds[load].since + max_wait
+}
+
+// Whether a change has begun no wait, and restarted no timer.
+pub spec fn LoadStoreUnit.holds_no_more_than(self, before: LoadStoreUnit) -> Bool {
+  @holds == before.holds and every load in 0..slot_count {
+    if @is_held(load) { before.is_held(load) }
+  }
+}
+
 pub spec fn LoadStoreUnit.is_free(self, slot: Slot) -> Bool {
   not (@is_store(slot) or @is_waiting(slot) or @has_read(slot))
 }

@@ -152,6 +152,9 @@ fn Pipeline.step(edit self) {
   claim @is_sound()
   claim never panics except [count.overflowed]
 
+  // No policy holds a load for more than `max_wait` cycles.
+  claim @heeds_the_timer(old @cycle)
+
   @retire()
   @speculate()
   @cycle = count.plus(@cycle, 1)
@@ -160,7 +163,7 @@ fn Pipeline.step(edit self) {
 // Does all of a cycle's work on instructions that may yet be canceled.
 fn Pipeline.speculate(edit self) {
   proved require @is_sound()
-  claim @is_sound()
+  claim @is_sound() and @heeds_the_timer(@cycle)
   claim never panics except [count.overflowed]
 
   // None of it reaches the registers or memory.
@@ -175,10 +178,11 @@ fn Pipeline.speculate(edit self) {
 
 fn Pipeline.fetch(edit self) {
   proved require @is_sound()
-  claim @is_sound()
+  claim @is_sound() and @unit.holds_no_more_than(old @unit)
 
   for fetched in 0..min(@design.width, @design.window - @window.size) {
     invariant @is_sound() and @window.size == old @window.size + fetched
+    invariant @unit.holds_no_more_than(old @unit)
 
     if @fetch_pc >= @code.size { return }
     @fetch_one()
@@ -207,6 +211,7 @@ fn Pipeline.foreseen(self, register: Register, slot: Slot) -> u64 {
 inline fn Pipeline.fetch_one(edit self) {
   proved require @is_sound() and @fetch_pc < @code.size and @window.size < slot_count
   claim @is_sound() and @window.size == old @window.size + 1
+  claim @unit.holds_no_more_than(old @unit)
 
   pc = @fetch_pc
   instruction = @code[pc]
@@ -364,7 +369,7 @@ inline fn Pipeline.start(edit self, slot: Slot) {
 
 fn Pipeline.read_ready_loads(edit self) {
   proved require @is_sound()
-  claim @is_sound()
+  claim @is_sound() and @unit.holds_no_more_than(old @unit)
 
   loads = @unit.read_ready_loads(@window, @state.memory)
   @calendar[(@cycle + read_latency) % calendar_size] |= loads

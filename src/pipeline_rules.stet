@@ -285,6 +285,14 @@ spec fn Pipeline.keeps_suppliers(self, before: Pipeline) -> Bool {
   }
 }
 
+// Whether the policy holds no load in this cycle whose time has run out.
+spec fn Pipeline.heeds_the_timer(self, cycle: Int) -> Bool {
+  max_wait = @design.max_wait else return true
+  every load in 0..slot_count {
+    if @unit.is_held(load) { not @unit.is_overdue(load, cycle, max_wait) }
+  }
+}
+
 spec fn Pipeline.has_origins(self) -> Bool {
   every load in 0..slot_count {
     if @is_tracing and @unit.has_read(load) { @origins.has(load) }
