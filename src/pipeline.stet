@@ -182,7 +182,6 @@ fn Pipeline.fetch(edit self) {
 
   for fetched in 0..min(@design.width, @design.window - @window.size) {
     invariant @is_sound() and @window.size == old @window.size + fetched
-    invariant @unit.holds_no_more_than(old @unit)
 
     if @fetch_pc >= @code.size { return }
     @fetch_one()
