@@ -70,6 +70,27 @@ test "assembling never overwrites the source, and says when it can't save" with 
   })
 }
 
+fn countdown(from: Int) -> Text {
+  "; Counts down.\n      set r1, {from}\nloop: sub r1, r1, 1\n      bne r1, r0, loop\n"
+}
+
+test "assembling doesn't replace text, wherever the program comes from" with scenarios {
+  with_tool(() => {
+    write_file("p.s", countdown(3))
+    expect run_command("assemble {each("-", "one.s")} -o p.s", input: countdown(9))
+      == refusal("--out would overwrite p.s, which isn't bytecode")
+    expect read_file("p.s") == countdown(3)
+    expect run_command("list p.s") == CommandResult {
+      stdout: """
+        set r1, 3                    ; 0
+        sub r1, r1, 1                ; 1
+        bne r1, r0, 1                ; 2
+
+        """,
+    }
+  })
+}
+
 // The load at 3 is beside the slow store at 2, and the load at 4 is inside it.
 const two_loads = "set r2, -1\ndiv r1, r0, 1\nst4 [r1+8], r2\nld1 r3, [12]\nld2 r4, [11]\n"
 

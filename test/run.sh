@@ -35,7 +35,20 @@ for program in source.s link.s twin.s /dev/stdin -; do
   done
 done
 
-# Any other file may be made, and then replaced.
+# Nor does it if standard input has been read from, is open for writing too, or is a pipe.
+printf '; A title.\njmp end\nend: halt\n' > kept.s
+for script in \
+  '{ "$PROGRAM" run - && "$PROGRAM" assemble - -o p.s; } < p.s' \
+  '{ read -r title; "$PROGRAM" assemble - -o p.s; } < p.s' \
+  '"$PROGRAM" assemble - -o p.s <> p.s' \
+  'cat p.s | "$PROGRAM" assemble - -o p.s'
+do
+  cp kept.s p.s
+  expect_exit 2 sh -c "$script"
+  cmp kept.s p.s
+done
+
+# A new file may be made, and then replaced.
 for _ in 1 2; do
   expect_exit 0 "$PROGRAM" assemble - -o other.bin < source.s
   cmp store.bin other.bin
