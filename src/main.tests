@@ -1,6 +1,8 @@
 // These tests run the real main on a simulated machine.
+import file_details
 import server/scenarios {
-  CommandResult, read_file, read_file_bytes, run_command, start_command, write_file,
+  CommandResult, main_host, read_file, read_file_bytes, run_command, start_command, wait,
+  write_file,
 }
 
 const histogram: [u8] = embed "../examples/histogram.s"
@@ -88,6 +90,59 @@ test "assembling doesn't replace text, wherever the program comes from" with sce
 
         """,
     }
+  })
+}
+
+// What one.s assembles to.
+const one_bytecode: List<u8> =
+  concat(["\x7fOV2", [u8(1), 0, 0, 0, 0, 0, 0, 0], [u8(1), 1, 0, 0, 1, 0, 0, 0]])
+
+// Ways for a file to start: as bytecode does, nearly so, or not at all.
+const file_starts: List<Text> = [
+  "", "\x7fOV2", "\x7fOVT", "\x7f", "\x7fOV", "\x7fOV3", "\x7fELF", " \x7fOV2", "\n", "halt\n",
+]
+
+test "assembling replaces a file just if it's empty or begins as bytecode does" (rest: List<u8>)
+    with scenarios {
+  with_tool(() => {
+    write_file("one.bin", one_bytecode)
+    main_host().run_function(() => file_details.make_symlink("out", "link"))
+    (program, out) = (each("-", "one.s", "one.bin"), each("out", "link"))
+    for start in file_starts {
+      before = concat([start, rest])
+      write_file("out", before)
+      outcome = run_command("assemble {program} -o {out}", input: "set r1, 1")
+      if before.is_empty() or before.starts_with("\x7fOV2") or before.starts_with("\x7fOVT") {
+        expect outcome == CommandResult {} and read_file_bytes("out") == one_bytecode
+      } else {
+        expect outcome == refusal("--out would overwrite {out}, which isn't bytecode")
+        expect read_file_bytes("out") == before
+      }
+    }
+  })
+}
+
+// That's what `tee p.s | overtake assemble - -o p.s` does.
+test "assembling doesn't replace text that's saved while the program arrives" with scenarios {
+  with_tool(() => {
+    write_file("p.s", "")
+    process = start_command("assemble - -o p.s")
+    process.type_text(countdown(3))
+    wait(1s)
+    write_file("p.s", countdown(3))
+    process.close_input()
+    expect process.wait_for_exit(1m) == 2 and read_file("p.s") == countdown(3)
+  })
+}
+
+test "assembling doesn't replace a file that it can't read" with scenarios {
+  with_tool(() => {
+    before = each(copy countdown(3).bytes, one_bytecode[..8] + [0])
+    write_file("out", before)
+    main_host().run_function(() => file_details.chmod("out", 0o200))
+    expect run_command("assemble one.s -o out")
+      == CommandResult { exit_code: 3, stderr: "overtake: \"out\": access is denied\n" }
+    expect read_file_bytes("out") == before
   })
 }
 
