@@ -25,6 +25,8 @@ There are none.
 10. With `--max-wait N`, no policy holds a load for more than N cycles. Without it there's no timer,
     and no command is slower for it.
 11. With `--max-wait 0`, all three policies give the figures that `never-wait` gives without it.
+12. `assemble` never replaces a file that holds anything but bytecode, however its program arrives, and
+    a refusal changes no file.
 
 ## Other rules
 - The spec's "byte program" is bytecode in a file.
@@ -98,5 +100,10 @@ There are none.
 - Without `--limit`, an endless program runs until it's interrupted. A run stops at the end of the
   cycle in which it reaches the limit, so a cancellation in that cycle counts. Whatever is still in
   flight then is dropped, and doesn't count as canceled.
-- `assemble` refuses an `--out` that is its program's file, whether that's named or redirected to
-  standard input. It can't tell which file a pipe comes from.
+- A file begins as bytecode does if it has all four of either version's first bytes. `assemble` looks
+  once its whole program has arrived, just before it saves.
+- `assemble` also refuses an `--out` of bytecode that is its program's file, if that's named, or is
+  redirected to standard input for reading only and hasn't been read from.
+- `--out` is standard output if it's /dev/stdout, /dev/fd/1 or /proc/self/fd/1, or a link straight to
+  one of those, and likewise for standard error. Those are written even if they're redirected to a file
+  of text. By any other name, that file is judged like any other.

@@ -11,9 +11,12 @@
 import ./isa { Instruction, Opcode, Program, Register }
 import ./memory { memory_size }
 
+// How many of a file's first bytes say whether it's bytecode.
+pub const magic_size = 4
+
 // No assembly text starts with the first of these, so one command can take either.
-const magic: [u8; 4] = [0x7f, 'O', 'V', '2']
-const version_1_magic: [u8; 4] = [0x7f, 'O', 'V', 'T']
+const magic: [u8; magic_size] = [0x7f, 'O', 'V', '2']
+const version_1_magic: [u8; magic_size] = [0x7f, 'O', 'V', 'T']
 
 const count_at = 4
 const data_size_at = 8

@@ -2,6 +2,7 @@
 //
 // Exits with 2 for a wrong option or a program that can't be read, and with 3 if output was lost.
 import cli
+import file_details
 import io
 import system
 import ./assembler
@@ -123,6 +124,32 @@ fn print_trace(program: Program, options: TraceOptions) {
   }
 }
 
+// These are written as streams, and never replaced, even if they're redirected to a file.
+const stream_names: List<Text> = [
+  "/dev/stdout", "/dev/fd/1", "/proc/self/fd/1", "/dev/stderr", "/dev/fd/2", "/proc/self/fd/2",
+]
+
+// This goes by the name and not by the file, since `-o p.s >> p.s` would still replace p.s.
+fn is_output_stream(path: Path) -> Bool {
+  if stream_names.has(path.display()) { return true }
+
+  // Whatever can't be read as a link is judged as a file, which is the safe side.
+  target = file_details.link_target(path) catch _ { return false }
+  stream_names.has(target.utf8_lossy())
+}
+
+fn is_empty_or_bytecode(path: Path) -> Bool {
+  file = io.open(path)
+  start = file.read_exact(0, bytecode.magic_size) else return file.read_exact(0, 1) is none
+  bytecode.is_bytecode(start)
+}
+
+// Nobody can tell which file a pipe comes from, so any file that could be a source is kept.
+fn may_write_to(path: Path) -> Bool {
+  is_ordinary_file = io.stat(path)?.kind == system.FileKind.file
+  not is_ordinary_file or is_output_stream(path) or is_empty_or_bytecode(path)
+}
+
 fn save_bytecode(file: cli.FileOrDash, out: cli.File) {
   redirected = Stdin.stat_file()  // Standard input only says what file it is until it's read.
   bytes = bytecode.encode(read_program(file))
@@ -136,6 +163,10 @@ fn save_bytecode(file: cli.FileOrDash, out: cli.File) {
     }
 
     if is_source { fail Failure.bad_input("--out would overwrite the program") }
+    if not may_write_to(out.path()) {
+      fail Failure.bad_input("--out would overwrite {out.text()}, which isn't bytecode")
+    }
+
     io.save_or_print(out.path(), add => add(bytes))
   } catch io.Error(e) {
     fail Failure.output_lost("{e}")

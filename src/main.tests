@@ -1,8 +1,8 @@
 // These tests run the real main on a simulated machine.
 import file_details
 import server/scenarios {
-  CommandResult, main_host, read_file, read_file_bytes, run_command, start_command, wait,
-  write_file,
+  CommandResult, check_concurrent, main_host, read_file, read_file_bytes, run_command,
+  start_command, wait, write_file,
 }
 
 const histogram: [u8] = embed "../examples/histogram.s"
@@ -143,6 +143,13 @@ test "assembling doesn't replace a file that it can't read" with scenarios {
     expect run_command("assemble one.s -o out")
       == CommandResult { exit_code: 3, stderr: "overtake: \"out\": access is denied\n" }
     expect read_file_bytes("out") == before
+  })
+}
+
+test "two assemblies may save one file at the same time" with scenarios {
+  with_tool(() => {
+    if each(false, true) { write_file("out", "\x7fOVT") }
+    check_concurrent("assemble one.s -o out", "assemble - -o out", second_input: countdown(3))
   })
 }
 

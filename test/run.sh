@@ -24,14 +24,17 @@ expect_exit 0 "$PROGRAM" list store.bin
 expect_text out 'st2 [r1+8], r2'
 
 # Assembling never replaces its source, however each of the two is reached.
-cp store.s source.s
+touch source.s
 ln -s source.s link.s
 ln source.s twin.s
-for program in source.s link.s twin.s /dev/stdin -; do
-  for target in source.s link.s twin.s; do
-    expect_exit 2 "$PROGRAM" assemble "$program" -o "$target" < source.s
-    expect_text err 'would overwrite the program'
-    cmp store.s "$target"
+for original in store.bin store.s; do
+  cp "$original" source.s
+  for program in source.s link.s twin.s /dev/stdin -; do
+    for target in source.s link.s twin.s; do
+      expect_exit 2 "$PROGRAM" assemble "$program" -o "$target" < source.s
+      expect_text err 'would overwrite the program'
+      cmp "$original" "$target"
+    done
   done
 done
 
@@ -48,6 +51,14 @@ do
   cmp kept.s p.s
 done
 
+# Text is kept even if standard output or another descriptor is open on it.
+ln -s p.s p_link.s
+for out in 'p.s >> p.s' 'p_link.s 1<> p.s' '/dev/fd/3 3<> p.s'; do
+  expect_exit 2 sh -c "\"\$PROGRAM\" assemble store.s -o $out"
+  expect_text err "which isn't bytecode"
+  cmp kept.s p.s
+done
+
 # A new file may be made, and then replaced.
 for _ in 1 2; do
   expect_exit 0 "$PROGRAM" assemble - -o other.bin < source.s
@@ -56,6 +67,24 @@ done
 
 expect_exit 0 "$PROGRAM" assemble - -o /dev/stdout < source.s
 cmp store.bin out
+
+# A standard stream is added to, whatever its file holds.
+ln -s /dev/stdout stdout_link
+for out in '/dev/stdout >>' '/dev/fd/1 >>' 'stdout_link >>' '/dev/stderr 2>>'; do
+  cp kept.s log
+  expect_exit 0 sh -c "\"\$PROGRAM\" assemble store.s -o $out log"
+  cat kept.s store.bin | cmp - log
+done
+
+# Pipes and devices are written without being read, and a descriptor's empty file is filled.
+mkfifo pipe
+timeout 60 cat pipe > piped.bin &
+expect_exit 0 timeout 60 "$PROGRAM" assemble store.s -o pipe
+wait
+cmp store.bin piped.bin
+expect_exit 0 "$PROGRAM" assemble store.s -o /dev/null
+expect_exit 0 "$PROGRAM" assemble store.s -o /dev/fd/3 3> third.bin
+cmp store.bin third.bin
 
 # A source that can't be reached is bad input, and not lost output.
 ln -s loop.s loop.s
