@@ -153,6 +153,25 @@ test "two assemblies may save one file at the same time" with scenarios {
   })
 }
 
+test "a pipe that gives nothing doesn't wipe good output" with scenarios {
+  with_tool(() => {
+    write_file("good.bin", "")
+    for source in [countdown(3), "set r1, +5\nst1 [r1+3], r1\nld1 r2, [+8]\n"] {
+      expect run_command("assemble - -o good.bin", input: source) == CommandResult {}
+    }
+
+    expect run_command("assemble - -o good.bin", input: "") == refusal("-: the program is empty")
+    expect run_command("list good.bin") == CommandResult {
+      stdout: """
+        set r1, 5                    ; 0
+        st1 [r1+3], r1               ; 1
+        ld1 r2, [8]                  ; 2
+
+        """,
+    }
+  })
+}
+
 // The load at 3 is beside the slow store at 2, and the load at 4 is inside it.
 const two_loads = "set r2, -1\ndiv r1, r0, 1\nst4 [r1+8], r2\nld1 r3, [12]\nld2 r4, [11]\n"
 
