@@ -88,6 +88,11 @@ fn MachineOptions.design(self, program: Program) -> Design {
 type Failure = bad_input(Text) | output_lost(Text)
 
 fn read_program(file: cli.FileOrDash) -> Program {
+  // A failed pipe or a file that's cut to nothing is never taken for a program.
+  claim if succeeds {
+    any io.Reader.read_all(_, _) returned input { input.size > 0 }
+  }
+
   bytes = io.reader_or_stdin(file.path()).read_all() catch e { fail Failure.bad_input("{e}") }
   if bytecode.is_bytecode(bytes) {
     return bytecode.decode(bytes) catch e { fail Failure.bad_input("{file.text()}: {e}") }

@@ -4,6 +4,7 @@ import server/scenarios {
   CommandResult, check_concurrent, main_host, read_file, read_file_bytes, run_command,
   start_command, wait, write_file,
 }
+import ./helpers { valid_program }
 
 const histogram: [u8] = embed "../examples/histogram.s"
 const mailbox: [u8] = embed "../examples/mailbox.s"
@@ -51,6 +52,34 @@ test "bytecode that's cut short isn't run" with scenarios {
     for size in 1..whole.size {
       write_file("cut.bin", whole[..size])
       expect run_command("run cut.bin").exit_code == 2
+    }
+  })
+}
+
+const commands: List<Text> = [
+  "run --limit 9",
+  "worth --limit 9",
+  "trace --limit 9",
+  "list",
+  "assemble -o good.bin",
+  "assemble -o new.bin",
+]
+
+test "no command takes bytecode that has lost any part of its end, or all of itself" (
+  drafts: List<isa.Instruction>,
+  data: List<u8>,
+  cut: u16,
+) with scenarios {
+  whole = bytecode.encode(valid_program(drafts, data))
+  (command, program) = (each(commands), each("cut.bin", "-"))
+  with_tool(() => {
+    write_file("good.bin", one_bytecode)
+    for size in [0, Int(cut) % whole.size] {
+      write_file("cut.bin", whole[..size])
+      outcome = run_command("{command} {program}", input: whole[..size])
+      expect outcome.exit_code == 2 and outcome.stdout == ""
+      expect outcome.stderr.contains("empty") == (size == 0)
+      expect read_file_bytes("good.bin") == one_bytecode and read_file_bytes("new.bin") is none
     }
   })
 }
