@@ -27,6 +27,7 @@ There are none.
 11. With `--max-wait 0`, all three policies give the figures that `never-wait` gives without it.
 12. `assemble` never replaces a file that holds anything but bytecode, however its program arrives, and
     a refusal changes no file.
+13. Empty input is always refused.
 
 ## Other rules
 - The spec's "byte program" is bytecode in a file.
@@ -92,7 +93,6 @@ There are none.
 - Bytecode is refused if it's shorter or longer than its header says, or if a field that its
   instruction doesn't use isn't zero. It has no checksum. The first version's files are still read,
   but never written.
-- An empty file is a program with no instructions.
 - A program has at most 2^32 - 1 instructions, which is all that bytecode can count. Longer text is
   refused.
 - A run panics if a count of cycles, instructions or costs passes 2^56, which is the one exception to

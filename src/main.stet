@@ -94,6 +94,10 @@ fn read_program(file: cli.FileOrDash) -> Program {
   }
 
   bytes = io.reader_or_stdin(file.path()).read_all() catch e { fail Failure.bad_input("{e}") }
+  if bytes.is_empty() {
+    fail Failure.bad_input("{file.text()}: the program is empty")
+  }
+
   if bytecode.is_bytecode(bytes) {
     return bytecode.decode(bytes) catch e { fail Failure.bad_input("{file.text()}: {e}") }
   }

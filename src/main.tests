@@ -201,6 +201,17 @@ test "a pipe that gives nothing doesn't wipe good output" with scenarios {
   })
 }
 
+test "blank lines and comments are a program, and so is their bytecode" with scenarios {
+  with_tool(() => {
+    write_file("idle.s", each("\n", " ", "; c", "\u{feff}"))
+    expect run_command("assemble idle.s -o idle.bin") == CommandResult {}
+    for program in ["idle.s", "idle.bin"] {
+      expect run_command("run {program}").stdout.contains("ended after 0 instructions.")
+      expect run_command("list {program}") == CommandResult {}
+    }
+  })
+}
+
 // The load at 3 is beside the slow store at 2, and the load at 4 is inside it.
 const two_loads = "set r2, -1\ndiv r1, r0, 1\nst4 [r1+8], r2\nld1 r3, [12]\nld2 r4, [11]\n"
 
@@ -272,9 +283,9 @@ test "learning beats both of the others on the mailbox, and the options change t
   })
 }
 
-test "a program may be empty or endless, but the machine has to be possible" with scenarios {
+test "a program may do nothing or be endless, but the machine has to be possible" with scenarios {
   with_tool(() => {
-    expect run_command("run -", input: "").stdout.contains("ended after 0 instructions.")
+    expect run_command("run -", input: "\n").stdout.contains("ended after 0 instructions.")
     expect run_command("run - --limit 1", input: "jmp 0").stdout
       .contains("The limit stopped the program after 1 instruction.")
     for option in ["--window 0", "--window 65", "--width 0", "--patience 0", "--limit -1"] {
@@ -1083,7 +1094,7 @@ test "worth has no tables with --top 0, or for a program that loses nothing" wit
 
     expect run_command("worth - --ideal all", input: two_loads).stdout
       .ends_with("never-wait: 27 cycles, 0 lost\n\nlearn: 27 cycles, 0 lost\n")
-    expect run_command("worth -", input: "").stdout.ends_with("\n\nlearn: 0 cycles, 0 lost\n")
+    expect run_command("worth -", input: "\n").stdout.ends_with("\n\nlearn: 0 cycles, 0 lost\n")
   })
 }
 
