@@ -212,6 +212,33 @@ test "blank lines and comments are a program, and so is their bytecode" with sce
   })
 }
 
+test "a carriage return alone ends a line" with scenarios {
+  with_tool(() => {
+    expect run_command("run -", input: "; c\rset r1, 1\rset r2, 2\r") == CommandResult {
+      stdout: """
+                                 wait  never-wait  learn
+        cycles                      4           4      4
+        instructions per cycle   0.50        0.50   0.50
+        needed waits                0           0      0
+          cycles held               0           0      0
+        needless waits              0           0      0
+          cycles held               0           0      0
+        collisions                  0           0      0
+          instructions canceled     0           0      0
+        mispredicted branches       0           0      0
+          instructions canceled     0           0      0
+        canceled stores             0           0      0
+
+        The program ended after 2 instructions.
+        All three policies left the same registers and memory.
+        r1  0x0000000000000001  1
+        r2  0x0000000000000002  2
+
+        """,
+    }
+  })
+}
+
 // The load at 3 is beside the slow store at 2, and the load at 4 is inside it.
 const two_loads = "set r2, -1\ndiv r1, r0, 1\nst4 [r1+8], r2\nld1 r3, [12]\nld2 r4, [11]\n"
 
