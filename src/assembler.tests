@@ -60,6 +60,45 @@ test "a mistake is reported with its line" {
   ) fails Mistake { problem: :data_outside_memory, .. }
 }
 
+table Ending      | text: Str {
+  line_feed       | "\n"
+  carriage_return | "\r"
+  both            | "\r\n"
+}
+
+table SampleLine | text: Str {
+  empty          | ""
+  comment        | "; note"
+  instruction    | "set r1, 1"
+  commented      | " jmp end ; note "
+  bytes          | ".data 2 7"
+}
+
+test "line endings change neither the program nor a mistake's line" (
+  lines: List<(SampleLine, Ending)>,
+  last_ending: Ending?,
+) {
+  var mixed = "", plain = "", line_number = 1
+  for (line, ending) in lines {
+    piece = line.text + ending.text
+    completes_an_ending = mixed.ends_with("\r") and piece == "\n"
+    mixed.add(piece)
+    if not completes_an_ending {
+      plain.add("{line.text}\n")
+      line_number += 1
+    }
+  }
+
+  tail = last_ending?.text else ""
+  expect assemble("{mixed}end: halt{tail}") == assemble("{plain}end: halt")
+
+  // The first is found as the lines are read, and the second once all the labels are known.
+  expect complaint("{mixed}end: .data 0 x{tail}")
+    == "line {line_number}: expected a byte from 0 to 255, but found 'x'"
+  expect complaint("{mixed}end: nop{tail}")
+    == "line {line_number}: there's no instruction called 'nop'"
+}
+
 test "damaged text is refused, or else gives a valid program" (edits: List<(u8, Char?)>) {
   var chars =
     ".data 8 1 2\na: ld2 r1, [r2+4] ; b\nst8 [-1], r1\nadd r3, r3, 0x1\nbge r1, r3, a".char_list()
