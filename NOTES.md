@@ -28,6 +28,7 @@ There are none.
 12. `assemble` never replaces a file that holds anything but bytecode, however its program arrives, and
     a refusal changes no file.
 13. Empty input is always refused.
+14. A text gives the same program, or the same error on the same line, whichever line endings it has.
 
 ## Other rules
 - The spec's "byte program" is bytecode in a file.

@@ -59,7 +59,7 @@ pub fn assemble(source: Str) -> Program {
   claim terminates
 
   var statements = List<Statement>(), labels = Map<Text, Pc>(), data = List<u8>()
-  for index, line in source.lines() {
+  for index, line in source_lines(source) {
     {
       (uncommented, _) = line.cut(';')
       var rest = uncommented.trim()
@@ -89,6 +89,16 @@ pub fn assemble(source: Str) -> Program {
   })
 
   Program { code, data }
+}
+
+// A line ends at LF, CR LF or a CR alone. `Str.lines` only knows the first two.
+fn source_lines(source: Str) -> List<Str> {
+  var lines = List<Str>()
+  for piece in source.lines() {
+    for line in piece.split('\r') { lines.push(line) }
+  }
+
+  lines
 }
 
 fn define_label(edit labels: Map<Text, Pc>, name: Str, pc: Pc) {
