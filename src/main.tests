@@ -239,6 +239,13 @@ test "a carriage return alone ends a line" with scenarios {
   })
 }
 
+test "a branch to +2 is refused" with scenarios {
+  with_tool(() => {
+    expect run_command("list -", input: "set r1, 1\nset r2, 2\nbeq r1, r1, +2\nset r3, 3\nhalt\n")
+      == refusal("-: line 3: '+2' isn't a label or the number of an instruction")
+  })
+}
+
 // The load at 3 is beside the slow store at 2, and the load at 4 is inside it.
 const two_loads = "set r2, -1\ndiv r1, r0, 1\nst4 [r1+8], r2\nld1 r3, [12]\nld2 r4, [11]\n"
 
