@@ -60,6 +60,30 @@ test "a mistake is reported with its line" {
   ) fails Mistake { problem: :data_outside_memory, .. }
 }
 
+type Position = Int where 0 <= it <= 20
+
+test "a target is a label or a position, and never has a sign" (target: Position, size: Position) {
+  opcode = each(Opcode.all.filter(opcode => opcode.form is :branch | :jump))
+  start = "{opcode.mnemonic}{if opcode.form == :branch { " r1, r2," } else { "" }}"
+  rest = "halt\n".repeat(size)
+  for (plain, pc) in [
+    ("{target}", target),
+    ("0{target}", target),
+    ("0x{target.hex(1)}", target),
+    ("top", 0),
+  ] {
+    for sign in ["", "+", "-", "+ ", "-\t", "++", "-+"] {
+      word = "{sign}{plain}"
+      source = "top:\n{start} {word}\n{rest}"
+      if sign.is_empty() and pc <= size + 1 {
+        expect assemble(source).code[0].constant == pc
+      } else {
+        expect complaint(source) == "line 2: '{word}' isn't a label or the number of an instruction"
+      }
+    }
+  }
+}
+
 table Ending      | text: Str {
   line_feed       | "\n"
   carriage_return | "\r"
