@@ -27,7 +27,7 @@ There are none.
 11. With `--max-wait 0`, all three policies give the figures that `never-wait` gives without it.
 12. `assemble` never replaces a file that holds anything but bytecode, however its program arrives, and
     a refusal changes no file.
-13. Empty input is always refused.
+13. Empty input and a target with a sign are always refused.
 14. A text gives the same program, or the same error on the same line, whichever line endings it has.
 
 ## Other rules
@@ -90,7 +90,7 @@ There are none.
   backward or to itself is predicted to be taken.
 - Arithmetic wraps, and a shift uses its count modulo 64. Dividing by zero gives all ones, and its
   remainder is the dividend. No instruction faults.
-- A target may be an instruction's number in place of a label. A later `.data` overwrites an earlier.
+- A later `.data` overwrites an earlier.
 - Bytecode is refused if it's shorter or longer than its header says, or if a field that its
   instruction doesn't use isn't zero. It has no checksum. The first version's files are still read,
   but never written.

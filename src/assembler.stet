@@ -155,9 +155,10 @@ fn parse_instruction(statement: Statement, targets: Targets) -> Instruction {
   }
 }
 
+// A target can't have a sign, which would make it look like a distance.
 fn Targets.find(self, word: Str) -> i32 {
-  pc = @labels.get(word) else parse_number(word) else fail Problem.bad_target(word)
-  if not 0 <= pc <= @code_size { fail Problem.bad_target(word) }
+  pc = @labels.get(word) else parse_unsigned(word) else fail Problem.bad_target(word)
+  if pc > @code_size { fail Problem.bad_target(word) }
   i32.of(pc) else fail Problem.bad_target(word)
 }
 
@@ -198,11 +199,10 @@ fn parse_byte(word: Str) -> u8? { u8.of(try parse_number(word)) }
 fn parse_number(word: Str) -> Int? {
   is_negative = word.starts_with("-")
   digits = if is_negative or word.starts_with("+") { word[1..].trim() } else { word }
-  magnitude = try if digits.strip_prefix("0x") is some(hex) {
-    hex.parse_digits(16)
-  } else {
-    digits.parse_digits(10)
-  }
-
+  magnitude = try parse_unsigned(digits)
   if is_negative { -magnitude } else { magnitude }
+}
+
+fn parse_unsigned(word: Str) -> Int? {
+  if word.strip_prefix("0x") is some(hex) { hex.parse_digits(16) } else { word.parse_digits(10) }
 }
