@@ -19,6 +19,13 @@ import ./report
 import ./trace
 import ./worth
 
+// No file is changed but by a save, and none is saved without a look at what it would replace.
+claim never uses files except [files.read, io.save_or_print]
+
+claim before io.save_or_print(out, _) {
+  out is some(path) and last may_write_to(path) returned true
+}
+
 // Emulates a processor whose loads may overtake earlier stores.
 // A PROGRAM is a file of bytecode or assembly text, or - for standard input.
 type Command =
@@ -148,6 +155,16 @@ fn is_output_stream(path: Path) -> Bool {
 }
 
 fn is_empty_or_bytecode(path: Path) -> Bool {
+  claim never uses files except [files.read]
+  claim every contents: List<u8> {
+    if succeeds and io.holds(path.display(), contents) {
+      result
+        == (contents.size == 0
+          or contents.starts_with("\x7fOV2")
+          or contents.starts_with("\x7fOVT"))
+    }
+  }
+
   file = io.open(path)
   start = file.read_exact(0, bytecode.magic_size) else return file.read_exact(0, 1) is none
   bytecode.is_bytecode(start)
@@ -155,6 +172,12 @@ fn is_empty_or_bytecode(path: Path) -> Bool {
 
 // Nobody can tell which file a pipe comes from, so any file that could be a source is kept.
 fn may_write_to(path: Path) -> Bool {
+  claim if succeeds and result {
+    any io.stat(seen) returned found { seen == path and found?.kind != system.FileKind.file }
+      or is_output_stream(path) returned true
+      or is_empty_or_bytecode(path) returned true
+  }
+
   is_ordinary_file = io.stat(path)?.kind == system.FileKind.file
   not is_ordinary_file or is_output_stream(path) or is_empty_or_bytecode(path)
 }

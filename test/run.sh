@@ -70,7 +70,9 @@ cmp store.bin out
 
 # A standard stream is added to, whatever its file holds.
 ln -s /dev/stdout stdout_link
-for out in '/dev/stdout >>' '/dev/fd/1 >>' 'stdout_link >>' '/dev/stderr 2>>'; do
+for out in '/dev/stdout >>' '/dev/fd/1 >>' '/proc/self/fd/1 >>' 'stdout_link >>' \
+  '/dev/stderr 2>>' '/dev/fd/2 2>>' '/proc/self/fd/2 2>>'
+do
   cp kept.s log
   expect_exit 0 sh -c "\"\$PROGRAM\" assemble store.s -o $out log"
   cat kept.s store.bin | cmp - log
