@@ -93,6 +93,8 @@ pub fn assemble(source: Str) -> Program {
 
 // A line ends at LF, CR LF or a CR alone. `Str.lines` only knows the first two.
 fn source_lines(source: Str) -> List<Str> {
+  if not source.has('\r') { return source.lines() }  // This saves a second list of the lines.
+
   var lines = List<Str>()
   for piece in source.lines() {
     for line in piece.split('\r') { lines.push(line) }

@@ -36,6 +36,8 @@ awk 'BEGIN {
 "$PROGRAM" assemble long_program.s -o long_program.bin
 "$PROGRAM" list long_program.bin | "$PROGRAM" assemble - -o again.bin
 cmp long_program.bin again.bin
+tr '\n' '\r' < long_program.s | "$PROGRAM" assemble - -o again.bin
+cmp long_program.bin again.bin
 "$PROGRAM" run long_program.bin > out
 expect_line '^r1 .* 250000$'
 expect_line '^collisions +0 +250,000 +250,000$'
