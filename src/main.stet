@@ -1,6 +1,9 @@
 // overtake COMMAND PROGRAM
 //
-// Exits with 2 for a wrong option or a program that can't be read, and with 3 if output was lost.
+// Exits with 2 for a wrong option, a program that can't be read or an --out that's refused, and
+// with 3 if output was lost or --out couldn't be looked at. README.md has the runtime's own codes.
+part saving
+
 import cli
 import file_details
 import io
@@ -20,10 +23,11 @@ import ./trace
 import ./worth
 
 // No file is changed but by a save, and none is saved without a look at what it would replace.
+// These are here, and not in saving.stet, so that they cover the whole command.
 claim never uses files except [files.read, io.save_or_print]
 
 claim before io.save_or_print(out, _) {
-  out is some(path) and last may_write_to(path) returned true
+  out is some(path) and last refusal_to_write(path) returned none
 }
 
 // Emulates a processor whose loads may overtake earlier stores.
@@ -136,71 +140,6 @@ fn print_trace(program: Program, options: TraceOptions) {
       add(trace.line(program.code, event))
     })
   }) catch e {
-    fail Failure.output_lost("{e}")
-  }
-}
-
-// These are written as streams, and never replaced, even if they're redirected to a file.
-const stream_names: List<Text> = [
-  "/dev/stdout", "/dev/fd/1", "/proc/self/fd/1", "/dev/stderr", "/dev/fd/2", "/proc/self/fd/2",
-]
-
-// This goes by the name and not by the file, since `-o p.s >> p.s` would still replace p.s.
-fn is_output_stream(path: Path) -> Bool {
-  if stream_names.has(path.display()) { return true }
-
-  // Whatever can't be read as a link is judged as a file, which is the safe side.
-  target = file_details.link_target(path) catch _ { return false }
-  stream_names.has(target.utf8_lossy())
-}
-
-fn is_empty_or_bytecode(path: Path) -> Bool {
-  claim never uses files except [files.read]
-  claim every contents: List<u8> {
-    if succeeds and io.holds(path.display(), contents) {
-      result
-        == (contents.size == 0
-          or contents.starts_with("\x7fOV2")
-          or contents.starts_with("\x7fOVT"))
-    }
-  }
-
-  file = io.open(path)
-  start = file.read_exact(0, bytecode.magic_size) else return file.read_exact(0, 1) is none
-  bytecode.is_bytecode(start)
-}
-
-// Nobody can tell which file a pipe comes from, so any file that could be a source is kept.
-fn may_write_to(path: Path) -> Bool {
-  claim if succeeds and result {
-    any io.stat(seen) returned found { seen == path and found?.kind != system.FileKind.file }
-      or is_output_stream(path) returned true
-      or is_empty_or_bytecode(path) returned true
-  }
-
-  is_ordinary_file = io.stat(path)?.kind == system.FileKind.file
-  not is_ordinary_file or is_output_stream(path) or is_empty_or_bytecode(path)
-}
-
-fn save_bytecode(file: cli.FileOrDash, out: cli.File) {
-  redirected = Stdin.stat_file()  // Standard input only says what file it is until it's read.
-  bytes = bytecode.encode(read_program(file))
-  {
-    is_source = if file.path() is some(source) {
-      io.is_same_file(source, out.path())
-    } else {
-      redirected is :ok(input)
-        and io.stat(out.path()) is some(output)
-        and output.is_same_file(input)
-    }
-
-    if is_source { fail Failure.bad_input("--out would overwrite the program") }
-    if not may_write_to(out.path()) {
-      fail Failure.bad_input("--out would overwrite {out.text()}, which isn't bytecode")
-    }
-
-    io.save_or_print(out.path(), add => add(bytes))
-  } catch io.Error(e) {
     fail Failure.output_lost("{e}")
   }
 }
