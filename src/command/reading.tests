@@ -1,0 +1,126 @@
+// Which text and bytecode the commands take for a program, and which they refuse.
+import server/scenarios { CommandResult, read_file_bytes, run_command, write_file }
+import /src/bytecode
+import /src/helpers { valid_program }
+import /src/isa
+import /src/main { one_bytecode, refusal, with_tool }
+
+test "bytecode, text and standard input give the same program" with scenarios {
+  with_tool(() => {
+    listed = CommandResult { stdout: "set r1, 1                    ; 0\n" }
+    expect run_command("assemble one.s -o one.bin") == CommandResult {}
+    expect run_command("list one.bin") == listed
+    expect run_command("list one.s") == listed
+    expect run_command("list -", input: "set r1, 1") == listed
+  })
+}
+
+test "a program that can't be read is refused" with scenarios {
+  with_tool(() => {
+    write_file("short.bin", "\x7fOVT")
+    write_file("noise", [u8(0xff), 0xfe])
+    expect run_command("list x") == refusal("\"x\": no such file or folder")
+    expect run_command("list short.bin") == refusal("short.bin: the bytecode is cut short")
+    expect run_command("list noise") == refusal("noise: this isn't bytecode or text")
+    expect run_command("list -", input: "nop")
+      == refusal("-: line 1: there's no instruction called 'nop'")
+  })
+}
+
+test "blank lines and comments are a program, and so is their bytecode" with scenarios {
+  with_tool(() => {
+    write_file("idle.s", each("\n", " ", "; c", "\u{feff}"))
+    expect run_command("assemble idle.s -o idle.bin") == CommandResult {}
+    for program in ["idle.s", "idle.bin"] {
+      expect run_command("run {program}").stdout.contains("ended after 0 instructions.")
+      expect run_command("list {program}") == CommandResult {}
+    }
+  })
+}
+
+test "a carriage return alone ends a line" with scenarios {
+  with_tool(() => {
+    expect run_command("run -", input: "; c\rset r1, 1\rset r2, 2\r") == CommandResult {
+      stdout: """
+                                 wait  never-wait  learn
+        cycles                      4           4      4
+        instructions per cycle   0.50        0.50   0.50
+        needed waits                0           0      0
+          cycles held               0           0      0
+        needless waits              0           0      0
+          cycles held               0           0      0
+        collisions                  0           0      0
+          instructions canceled     0           0      0
+        mispredicted branches       0           0      0
+          instructions canceled     0           0      0
+        canceled stores             0           0      0
+
+        The program ended after 2 instructions.
+        All three policies left the same registers and memory.
+        r1  0x0000000000000001  1
+        r2  0x0000000000000002  2
+
+        """,
+    }
+  })
+}
+
+test "a branch to +2 is refused" with scenarios {
+  with_tool(() => {
+    expect run_command("list -", input: "set r1, 1\nset r2, 2\nbeq r1, r1, +2\nset r3, 3\nhalt\n")
+      == refusal("-: line 3: '+2' isn't a label or the number of an instruction")
+  })
+}
+
+test "bytecode that's cut short isn't run" with scenarios {
+  with_tool(() => {
+    write_file("word.s", ".data 0 1 2 3 4 5 6 7 8\nld8 r1, [0]\n")
+    expect run_command("assemble word.s -o word.bin") == CommandResult {}
+    whole = read_file_bytes("word.bin") else panic("it was saved")
+    write_file("cut.bin", whole[..whole.size - 4])
+    expect run_command("run cut.bin") == refusal("cut.bin: the bytecode is cut short")
+
+    // The shortest of these aren't recognized as bytecode, and are refused as text.
+    for size in 1..whole.size {
+      write_file("cut.bin", whole[..size])
+      expect run_command("run cut.bin").exit_code == 2
+    }
+  })
+}
+
+const commands: List<Text> = [
+  "run --limit 9",
+  "worth --limit 9",
+  "trace --limit 9",
+  "list",
+  "assemble -o good.bin",
+  "assemble -o new.bin",
+]
+
+test "no command takes bytecode that has lost any part of its end, or all of itself" (
+  drafts: List<isa.Instruction>,
+  data: List<u8>,
+  cut: u16,
+) with scenarios {
+  whole = bytecode.encode(valid_program(drafts, data))
+  (command, program) = (each(commands), each("cut.bin", "-"))
+  with_tool(() => {
+    write_file("good.bin", one_bytecode)
+    for size in [0, Int(cut) % whole.size] {
+      write_file("cut.bin", whole[..size])
+      outcome = run_command("{command} {program}", input: whole[..size])
+      expect outcome.exit_code == 2 and outcome.stdout == ""
+      expect outcome.stderr.contains("empty") == (size == 0)
+      expect read_file_bytes("good.bin") == one_bytecode and read_file_bytes("new.bin") is none
+    }
+  })
+}
+
+test "two files of bytecode that are joined aren't taken for one" with scenarios {
+  with_tool(() => {
+    expect run_command("assemble one.s -o one.bin") == CommandResult {}
+    whole = read_file_bytes("one.bin") else panic("it was saved")
+    write_file("two.bin", concat([whole, whole]))
+    expect run_command("list two.bin") == refusal("two.bin: the bytecode has bytes after its end")
+  })
+}
