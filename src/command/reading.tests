@@ -17,10 +17,8 @@ test "bytecode, text and standard input give the same program" with scenarios {
 
 test "a program that can't be read is refused" with scenarios {
   with_tool(() => {
-    write_file("short.bin", "\x7fOVT")
     write_file("noise", [u8(0xff), 0xfe])
     expect run_command("list x") == refusal("\"x\": no such file or folder")
-    expect run_command("list short.bin") == refusal("short.bin: the bytecode is cut short")
     expect run_command("list noise") == refusal("noise: this isn't bytecode or text")
     expect run_command("list -", input: "nop")
       == refusal("-: line 1: there's no instruction called 'nop'")
@@ -72,22 +70,6 @@ test "a branch to +2 is refused" with scenarios {
   })
 }
 
-test "bytecode that's cut short isn't run" with scenarios {
-  with_tool(() => {
-    write_file("word.s", ".data 0 1 2 3 4 5 6 7 8\nld8 r1, [0]\n")
-    expect run_command("assemble word.s -o word.bin") == CommandResult {}
-    whole = read_file_bytes("word.bin") else panic("it was saved")
-    write_file("cut.bin", whole[..whole.size - 4])
-    expect run_command("run cut.bin") == refusal("cut.bin: the bytecode is cut short")
-
-    // The shortest of these aren't recognized as bytecode, and are refused as text.
-    for size in 1..whole.size {
-      write_file("cut.bin", whole[..size])
-      expect run_command("run cut.bin").exit_code == 2
-    }
-  })
-}
-
 const commands: List<Text> = [
   "run --limit 9",
   "worth --limit 9",
@@ -97,23 +79,44 @@ const commands: List<Text> = [
   "assemble -o new.bin",
 ]
 
+// Cuts the bytecode to each size, and gives it to each command as a file and as standard input.
+// None may take it, print anything or change a file.
+fn expect_cuts_are_refused(whole: [u8], sizes: [Int]) {
+  (command, program) = (each(commands), each("cut.bin", "-"))
+  write_file("good.bin", one_bytecode)
+  for size in sizes {
+    reason = match size {
+      0 => "the program is empty"
+
+      // That's too little to be recognized as bytecode, so it's refused as text.
+      1..=3 => "line 1: there's no instruction called '\\x7f{"OV".first_bytes(size - 1)}'"
+      else => "the bytecode is cut short"
+    }
+
+    write_file("cut.bin", whole[..size])
+    expect run_command("{command} {program}", input: whole[..size])
+      == refusal("{program}: {reason}")
+    expect read_file_bytes("good.bin") == one_bytecode and read_file_bytes("new.bin") is none
+  }
+}
+
+test "every cut of a small program's bytecode is refused, in either version" with scenarios {
+  with_tool(() => {
+    write_file("word.s", ".data 0 1 2 3 4 5 6 7 8\nld8 r1, [0]\n")
+    expect run_command("assemble word.s -o word.bin") == CommandResult {}
+    word = read_file_bytes("word.bin") else panic("it was saved")
+    whole = each(word, concat(["\x7fOVT", [u8(0), 0, 0, 0]]))
+    expect_cuts_are_refused(whole, List.filled_by(whole.size, size => size))
+  })
+}
+
 test "no command takes bytecode that has lost any part of its end, or all of itself" (
   drafts: List<isa.Instruction>,
   data: List<u8>,
   cut: u16,
 ) with scenarios {
   whole = bytecode.encode(valid_program(drafts, data))
-  (command, program) = (each(commands), each("cut.bin", "-"))
-  with_tool(() => {
-    write_file("good.bin", one_bytecode)
-    for size in [0, Int(cut) % whole.size] {
-      write_file("cut.bin", whole[..size])
-      outcome = run_command("{command} {program}", input: whole[..size])
-      expect outcome.exit_code == 2 and outcome.stdout == ""
-      expect outcome.stderr.contains("empty") == (size == 0)
-      expect read_file_bytes("good.bin") == one_bytecode and read_file_bytes("new.bin") is none
-    }
-  })
+  with_tool(() => expect_cuts_are_refused(whole, [0, Int(cut) % whole.size]))
 }
 
 test "two files of bytecode that are joined aren't taken for one" with scenarios {
