@@ -5,6 +5,9 @@ pub const histogram: [u8] = embed "../examples/histogram.s"
 const mailbox: [u8] = embed "../examples/mailbox.s"
 const patchwork: [u8] = embed "../examples/patchwork.s"
 
+// The load at 3 is beside the slow store at 2, and the load at 4 is inside it.
+pub const two_loads = "set r2, -1\ndiv r1, r0, 1\nst4 [r1+8], r2\nld1 r3, [12]\nld2 r4, [11]\n"
+
 // What one.s assembles to.
 pub const one_bytecode: List<u8> =
   concat(["\x7fOV2", [u8(1), 0, 0, 0, 0, 0, 0, 0], [u8(1), 1, 0, 0, 1, 0, 0, 0]])
@@ -18,8 +21,16 @@ pub fn refusal(message: Str) -> CommandResult {
   CommandResult { exit_code: 2, stderr: "overtake: {message}\n" }
 }
 
-// The load at 3 is beside the slow store at 2, and the load at 4 is inside it.
-const two_loads = "set r2, -1\ndiv r1, r0, 1\nst4 [r1+8], r2\nld1 r3, [12]\nld2 r4, [11]\n"
+// Returns what a command prints for the first 500 instructions of the mailbox example.
+pub fn mailbox_report(command: Str, options: Str) -> Text {
+  run_command("{command} - --limit 500 {options}".trim(), input: mailbox).stdout
+}
+
+// Returns the three numbers in the row of cycles that `run` prints for those.
+pub fn mailbox_cycles(options: Str) -> List<Int> {
+  row = mailbox_report("run", options).lines()[1].replace(",", "")
+  row.words().filter_map(word => word.to_int())
+}
 
 test "the report shows what each policy cost, and who is responsible" with scenarios {
   with_tool(() => {
@@ -70,22 +81,15 @@ test "the costliest pairs are listed first, and the rest are counted" with scena
   })
 }
 
-// Returns the three numbers in the report's row of cycles.
-fn cycles_with(options: Str) -> List<Int> {
-  row = run_command("run mailbox.s --limit 500 {options}").stdout.lines()[1].replace(",", "")
-  row.words().filter_map(word => word.to_int())
-}
-
 test "learning beats both of the others on the mailbox, and the options change the machine"
     with scenarios {
   with_tool(() => {
-    write_file("mailbox.s", mailbox)
-    usual_cycles = cycles_with("")
+    usual_cycles = mailbox_cycles("")
     expect usual_cycles[2] < min(usual_cycles[0], usual_cycles[1])
-    expect cycles_with("--penalty 30")[1] > usual_cycles[1]
-    expect cycles_with("--width 1")[2] >= 500
-    expect cycles_with("--window 1")
-      .all(count => count == cycles_with("--window 1")[0] and count > 1500)
+    expect mailbox_cycles("--penalty 30")[1] > usual_cycles[1]
+    expect mailbox_cycles("--width 1")[2] >= 500
+    expect mailbox_cycles("--window 1")
+      .all(count => count == mailbox_cycles("--window 1")[0] and count > 1500)
   })
 }
 
@@ -127,158 +131,5 @@ test "a reader that goes away ends an endless trace with 141" with scenarios {
     process = start_command("trace endless.s")
     process.close_output()
     expect process.wait_for_exit(1m) == 141
-  })
-}
-
-test "worth says what each load costs, which can be less than nothing" with scenarios {
-  with_tool(() => {
-    expect run_command("worth -", input: histogram) == CommandResult {
-      stdout: """
-        The program ended after 13,002 instructions.
-        With every load ideal, it takes 6,566 cycles.
-
-        wait: 31,009 cycles, 24,443 lost
-         saves  still lost  load
-        24,445          -2  2: ld4 r3, [0x200]
-            -2           0  11: ld2 r6, [0x100]
-
-        never-wait: 7,077 cycles, 511 lost
-        saves  still lost  load
-          511           0  11: ld2 r6, [0x100]
-
-        learn: 6,969 cycles, 403 lost
-        saves  still lost  load
-          403           0  11: ld2 r6, [0x100]
-
-        """,
-    }
-  })
-}
-
-test "worth picks a load that saves little, since it hides another" with scenarios {
-  with_tool(() => {
-    source = """
-      set r5, 100
-      round: div r1, r2, 1
-      st4 [r1+16], r5
-      ld2 r3, [16]
-      ld1 r4, [18]
-      ld1 r2, [64]
-      sub r5, r5, 1
-      bne r5, r0, round
-      """
-    expect run_command("worth - --window 32 --penalty 20", input: source) == CommandResult {
-      stdout: """
-        The program ended after 701 instructions.
-        With every load ideal, it takes 542 cycles.
-
-        wait: 2,404 cycles, 1,862 lost
-        saves  still lost  load
-        1,862           0  5: ld1 r2, [0x40]
-
-        never-wait: 4,604 cycles, 4,062 lost
-        saves  still lost  load
-            1       4,061  3: ld2 r3, [0x10]
-        4,061           0  4: ld1 r4, [0x12]
-
-        learn: 624 cycles, 82 lost
-        saves  still lost  load
-           41          41  3: ld2 r3, [0x10]
-           41           0  4: ld1 r4, [0x12]
-
-        """,
-    }
-  })
-}
-
-test "worth starts from the loads that are already ideal, and stops at --top" with scenarios {
-  with_tool(() => {
-    source = """
-      round: div r1, r2, 1
-      st1 [r1+8], r0
-      ld1 r3, [32]
-      ld1 r4, [33]
-      ld1 r5, [34]
-      add r2, r3, r4
-      add r2, r2, r5
-      jmp round
-      """
-    expect run_command("worth - --limit 80 --top 1 --ideal 4", input: source) == CommandResult {
-      stdout: """
-        The limit stopped the program after 80 instructions.
-        With every load ideal, it takes 54 cycles.
-
-        wait: 263 cycles, 209 lost
-        saves  still lost  load
-            0         209  2: ld1 r3, [0x20]
-
-        never-wait: 54 cycles, 0 lost
-
-        learn: 54 cycles, 0 lost
-
-        """,
-    }
-  })
-}
-
-test "worth has no tables with --top 0, or for a program that loses nothing" with scenarios {
-  with_tool(() => {
-    expect run_command("worth - --top 0", input: two_loads) == CommandResult {
-      stdout: """
-        The program ended after 5 instructions.
-        With every load ideal, it takes 27 cycles.
-
-        wait: 27 cycles, 0 lost
-
-        never-wait: 37 cycles, 10 lost
-
-        learn: 37 cycles, 10 lost
-
-        """,
-    }
-
-    expect run_command("worth - --ideal all", input: two_loads).stdout
-      .ends_with("never-wait: 27 cycles, 0 lost\n\nlearn: 27 cycles, 0 lost\n")
-    expect run_command("worth -", input: "\n").stdout.ends_with("\n\nlearn: 0 cycles, 0 lost\n")
-  })
-}
-
-test "worth refuses what run does, and --memory" with scenarios {
-  with_tool(() => {
-    expect run_command("worth x") == refusal("\"x\": no such file or folder")
-    for option in ["--memory", "--window 65", "--top -1"] {
-      expect run_command("worth one.s {option}").exit_code == 2
-    }
-  })
-}
-
-fn number_in(word: Str) -> Int {
-  word.replace(",", "").replace(":", "").to_int() else panic("{word}")
-}
-
-test "every figure from worth agrees with run" with scenarios {
-  with_tool(() => {
-    options = each("", "--window 16 --penalty 3", "--width 2 --patience 1", "--max-wait 10")
-    write_file("mailbox.s", mailbox)
-    ideal_cycles = cycles_with("--ideal all {options}".trim())
-    sections = run_command("worth mailbox.s --limit 500 {options}".trim()).stdout
-      .split_text("\n\n")
-      .map(section => "{section}")
-    expect sections[0].ends_with("it takes {ideal_cycles[0].with_commas()} cycles.")
-    for i, policy in Policy.all {
-      var cycles = cycles_with(options)[i], loads = List<Int>()
-      lines = sections[i + 1].lines()
-      lost = cycles - ideal_cycles[i]
-      expect lines[0] == "{policy.label}: {cycles.with_commas()} cycles, {lost.with_commas()} lost"
-      for line in lines[2..] {
-        cells = line.words().list().first_items(3).map(number_in)
-        loads.push(cells[2])
-        list = loads.map(load => "{load}").join(",")
-        earlier = replace(edit cycles, cycles_with("--ideal {list} {options}".trim())[i])
-        expect cells[0] == earlier - cycles and cells[1] == cycles - ideal_cycles[i]
-      }
-
-      expect cycles == ideal_cycles[i]
-    }
   })
 }
