@@ -56,6 +56,44 @@ test "a program may do nothing or be endless, but the machine has to be possible
   })
 }
 
+test "if an option is repeated, the last one wins, even --ideal" with scenarios {
+  with_tool(() => {
+    source = """
+      div r1, r0, 1
+      st1 [r1], r0
+      ld1 r2, [1]
+      ld1 r3, [2]
+      ld1 r4, [3]
+      ld1 r5, [4]
+      """
+    expect run_command("run - --ideal 3 --ideal 2 --top 1", input: source) == CommandResult {
+      stdout: """
+                                 wait  never-wait  learn
+        cycles                     27          25     25
+        instructions per cycle   0.22        0.24   0.24
+        needed waits                0           0      0
+          cycles held               0           0      0
+        needless waits              3           0      0
+          cycles held              58           0      0
+        collisions                  0           0      0
+          instructions canceled     0           0      0
+        mispredicted branches       0           0      0
+          instructions canceled     0           0      0
+        canceled stores             0           0      0
+
+        wait: needless waits
+        times  cycles held  load            store
+            1           20  3: ld1 r3, [2]  1: st1 [r1], r0
+        and 2 more pairs
+
+        The program ended after 6 instructions.
+        All three policies left the same registers and memory.
+
+        """,
+    }
+  })
+}
+
 test "a reader that goes away ends an endless trace with 141" with scenarios {
   with_tool(() => {
     write_file("endless.s", "jmp 0")

@@ -21,6 +21,14 @@ test "assembling never overwrites the source" with scenarios {
   })
 }
 
+test "assembling doesn't overwrite a source that's bytecode either" with scenarios {
+  with_tool(() => {
+    write_file("p.bin", one_bytecode)
+    expect run_command("assemble p.bin -o p.bin") == refusal("--out would overwrite the program")
+    expect read_file_bytes("p.bin") == one_bytecode
+  })
+}
+
 test "assembling doesn't replace text, wherever the program comes from" with scenarios {
   with_tool(() => {
     write_file("p.s", countdown(3))

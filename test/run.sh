@@ -97,3 +97,7 @@ expect_text err 'no such file or folder'
 
 expect_exit 0 "$PROGRAM" --help
 expect_text out usage
+
+# Output that can't be written gives 3. Help is printed by std/cli, and gives 101 instead.
+expect_exit 3 sh -c '"$PROGRAM" list store.s > /dev/full'
+expect_exit 101 sh -c '"$PROGRAM" --help > /dev/full'

@@ -278,3 +278,44 @@ test "a mispredicted branch after the load is canceled by the collision" with sc
     }
   })
 }
+
+test "a collision on a wrong path is counted and blamed like any other" with scenarios {
+  with_tool(() => {
+    // The branch skips the last three instructions.
+    source = """
+      div r1, r0, 1
+      beq r1, r0, 5
+      mul r2, r0, 1
+      st1 [r2+8], r0
+      ld1 r3, [8]
+      """
+    expect run_command("run -", input: source) == CommandResult {
+      stdout: """
+                                 wait  never-wait  learn
+        cycles                     24          24     24
+        instructions per cycle   0.08        0.08   0.08
+        needed waits                0           0      0
+          cycles held               0           0      0
+        needless waits              0           0      0
+          cycles held               0           0      0
+        collisions                  0           1      1
+          instructions canceled     0           1      1
+        mispredicted branches       1           1      1
+          instructions canceled     3           3      3
+        canceled stores             1           1      1
+
+        never-wait: collisions
+        times  instructions canceled  load            store
+            1                      1  4: ld1 r3, [8]  3: st1 [r2+8], r0
+
+        learn: collisions
+        times  instructions canceled  load            store
+            1                      1  4: ld1 r3, [8]  3: st1 [r2+8], r0
+
+        The program ended after 2 instructions.
+        All three policies left the same registers and memory.
+
+        """,
+    }
+  })
+}

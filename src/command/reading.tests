@@ -5,6 +5,11 @@ import /src/helpers { valid_program }
 import /src/isa
 import /src/main { one_bytecode, refusal, with_tool }
 
+// Two instructions and two bytes of data, as each version of the bytecode has them.
+const body: [u8] = [17, 0, 5, 3, 32, 0, 0, 0, 21, 0, 1, 2, 0, 0, 0, 0, 7, 9]
+const sample: List<u8> = concat(["\x7fOV2", [u8(2), 0, 0, 0, 2, 0, 0, 0], body])
+const version_1_sample: List<u8> = concat(["\x7fOVT", [u8(2), 0, 0, 0], body])
+
 test "bytecode, text and standard input give the same program" with scenarios {
   with_tool(() => {
     listed = CommandResult { stdout: "set r1, 1                    ; 0\n" }
@@ -12,6 +17,20 @@ test "bytecode, text and standard input give the same program" with scenarios {
     expect run_command("list one.bin") == listed
     expect run_command("list one.s") == listed
     expect run_command("list -", input: "set r1, 1") == listed
+  })
+}
+
+test "bytecode of either version is read" with scenarios {
+  with_tool(() => {
+    write_file("p.bin", each(sample, version_1_sample))
+    expect run_command("list p.bin") == CommandResult {
+      stdout: """
+        st2 [r3+0x20], r5            ; 0
+        bne r1, r2, 0                ; 1
+        .data 0x0000 0x07 0x09
+
+        """,
+    }
   })
 }
 
@@ -63,6 +82,13 @@ test "a carriage return alone ends a line" with scenarios {
   })
 }
 
+test "an error's line counts every kind of line ending" with scenarios {
+  with_tool(() => {
+    expect run_command("worth -", input: "; c\r\nset r1, 1\r\rhalt\nld1 r16, [0]\n")
+      == refusal("-: line 5: expected a register from r0 to r15, but found 'r16'")
+  })
+}
+
 test "a branch to +2 is refused" with scenarios {
   with_tool(() => {
     expect run_command("list -", input: "set r1, 1\nset r2, 2\nbeq r1, r1, +2\nset r3, 3\nhalt\n")
@@ -105,7 +131,7 @@ test "every cut of a small program's bytecode is refused, in either version" wit
     write_file("word.s", ".data 0 1 2 3 4 5 6 7 8\nld8 r1, [0]\n")
     expect run_command("assemble word.s -o word.bin") == CommandResult {}
     word = read_file_bytes("word.bin") else panic("it was saved")
-    whole = each(word, concat(["\x7fOVT", [u8(0), 0, 0, 0]]))
+    whole = each(word, sample, concat(["\x7fOVT", [u8(0), 0, 0, 0]]))
     expect_cuts_are_refused(whole, List.filled_by(whole.size, size => size))
   })
 }
