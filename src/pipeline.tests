@@ -5,28 +5,87 @@ import ./isa { Opcode }
 import ./plain_pipeline { run_model }
 import ./tally { Cost, PairCosts }
 
-fn finished(source: Str, policy: Policy, design: Design = Design {}) -> (Int, Tally) {
-  program = assemble(source)
-  var pipeline = Pipeline.new(program, policy, design)
+data Figures { cycles: Size, tally: Tally }
+
+// Runs a program, and checks that it leaves the registers and memory that it would in order.
+fn checked_run(program: Program, policy: Policy, design: Design, limit: Size?) -> Figures {
+  var pipeline = Pipeline.new(program, policy, design, limit)
   pipeline.run()
-  expect pipeline.state == in_order.run(program)
-  (pipeline.cycle, pipeline.tally)
-}
-
-fn cycles(source: Str, design: Design = Design {}) -> Int { finished(source, :wait, design).0 }
-
-fn tally_of(source: Str, policy: Policy, design: Design = Design {}) -> Tally {
-  finished(source, policy, design).1
+  expect pipeline.state == in_order.run(program, limit)
+  Figures { cycles: pipeline.cycle, tally: pipeline.tally }
 }
 
 fn expect_in_order_result(program: Program, design: Design, limit: Size) {
-  expected = in_order.run(program, limit)
+  for policy in Policy.all { _ = checked_run(program, policy, design, limit) }
+}
+
+fn expect_models_costs(program: Program, design: Design, limit: Size) {
   for policy in Policy.all {
-    var pipeline = Pipeline.new(program, policy, design, limit)
-    pipeline.run()
-    expect pipeline.state == expected
+    model = run_model(program, policy, design, limit)
+    expect checked_run(program, policy, design, limit)
+      == Figures { cycles: model.cycle, tally: model.tally }
   }
 }
+
+// Agreeing with the model about a kind of cost means little if the runs hardly have any.
+fn expect_every_kind_of_cost(costs: [PairCosts]) {
+  expect costs.sum(each => each.collisions.times) > 200
+  expect costs.sum(each => each.needed_waits.times) > 200
+  expect costs.sum(each => each.needless_waits.times) > 200
+}
+
+// Runs assembly text to its end.
+fn figures_of(source: Str, policy: Policy, design: Design = Design {}) -> Figures {
+  checked_run(assemble(source), policy, design, none)
+}
+
+fn cycles(source: Str, design: Design = Design {}) -> Int {
+  figures_of(source, :wait, design).cycles
+}
+
+fn tally_of(source: Str, policy: Policy, design: Design = Design {}) -> Tally {
+  figures_of(source, policy, design).tally
+}
+
+// Returns each pair's load, store and costs.
+fn costs_of(
+  source: Str,
+  policy: Policy,
+  design: Design = Design {},
+) -> List<(Int, Int, PairCosts)> {
+  tally_of(source, policy, design).pairs.map((pair, costs) => (pair.load, pair.store, costs))
+}
+
+fn needed(cycle_count: Size) -> PairCosts {
+  PairCosts { needed_waits: Cost { times: 1, total: cycle_count } }
+}
+
+fn needless(cycle_count: Size) -> PairCosts {
+  PairCosts { needless_waits: Cost { times: 1, total: cycle_count } }
+}
+
+fn collided(canceled: Size) -> PairCosts {
+  PairCosts { collisions: Cost { times: 1, total: canceled } }
+}
+
+fn with_ideal(loads: [Pc]) -> Design { Design { ideal: Set.of(loads) } }
+fn with_timer(max_wait: MaxWait) -> Design { Design { max_wait } }
+
+type Small = Int where 1 <= it <= 6
+
+// Returns a generated program of each kind, with a machine to run it on.
+fn crowded_and_chasing(
+  seed: u64,
+  for_crowded: Design,
+  for_chasing: Design = Design {},
+) -> List<(Program, Design)> {
+  [(crowded_program(seed), for_crowded), (chasing_program(seed), for_chasing)]
+}
+
+// Instruction 2 stores four bytes at 8, but its address takes a division.
+const slow_store = "set r2, -1\ndiv r1, r0, 1\nst4 [r1+8], r2\n"
+
+// Timing, collisions, waits and learning, on programs that are worked by hand.
 
 test "every latency fits in the calendar" { expect 1 <= each(Opcode.all).latency < calendar_size }
 
@@ -54,9 +113,6 @@ test "a store on a mispredicted path never reaches memory" {
 
   expect was_forwarded and pipeline.state == program.initial_state()
 }
-
-// Instruction 2 stores four bytes at 8, but its address takes a division.
-const slow_store = "set r2, -1\ndiv r1, r0, 1\nst4 [r1+8], r2\n"
 
 test "a load that went too early is redone, with everything after it" {
   tally = tally_of("{slow_store}ld1 r3, [20]\nld4 r4, [11]\nst1 [30], r4\nld1 r5, [8]", :never_wait)
@@ -87,23 +143,7 @@ test "a load waits for the value of a store that it's known to need" {
 
 test "a load that passes an unrelated store saves time" {
   source = "{slow_store}ld1 r3, [20]\ndiv r3, r3, 1"
-  expect finished(source, :wait).0 == 47 and finished(source, :never_wait).0 == 27
-}
-
-fn costs_of(
-  source: Str,
-  policy: Policy,
-  design: Design = Design {},
-) -> List<(Int, Int, PairCosts)> {
-  tally_of(source, policy, design).pairs.map((pair, costs) => (pair.load, pair.store, costs))
-}
-
-fn needed(cycle_count: Size) -> PairCosts {
-  PairCosts { needed_waits: Cost { times: 1, total: cycle_count } }
-}
-
-fn needless(cycle_count: Size) -> PairCosts {
-  PairCosts { needless_waits: Cost { times: 1, total: cycle_count } }
+  expect figures_of(source, :wait).cycles == 47 and figures_of(source, :never_wait).cycles == 27
 }
 
 test "a wait is needed only if the store gives the load a byte" {
@@ -136,7 +176,7 @@ fn rounds(colliding: Int) -> Text {
 test "learning collides once, and holds back only the load that did" {
   [(5, 3, costs)] = costs_of(rounds(100), :learn) else panic("expected one pair")
   expect costs.collisions.times == 1 and costs.needless_waits.times == 0
-  expect finished(rounds(100), :learn).0 < finished(rounds(100), :never_wait).0
+  expect figures_of(rounds(100), :learn).cycles < figures_of(rounds(100), :never_wait).cycles
 }
 
 test "learning gives up on a pair that has stopped colliding" {
@@ -166,6 +206,8 @@ test "a pair holds a load after its store in the very cycle in which it's learne
   expect tally_of(source, :learn, design).pairs.values()[0].collisions.times == 1
   expect_models_costs(assemble(source), design, 100)
 }
+
+// Generated programs.
 
 test "crowded loads and stores give the in-order result" (seed: u64, design: Design) {
   expect_in_order_result(crowded_program(seed), design, 300)
@@ -200,17 +242,6 @@ test "an instruction retires at least once in each penalty and division" (
   }
 }
 
-fn expect_models_costs(program: Program, design: Design, limit: Size) {
-  for policy in Policy.all {
-    var pipeline = Pipeline.new(program, policy, design, limit)
-    pipeline.run()
-    model = run_model(program, policy, design, limit)
-    expect (pipeline.cycle, pipeline.tally) == (model.cycle, model.tally)
-  }
-}
-
-type Small = Int where 1 <= it <= 6
-
 test "the timing and the blame match the plain model's" (
   seed: u64,
   window: Capacity,
@@ -226,22 +257,17 @@ test "the timing and the blame match the plain model's" (
   )
 }
 
-test "they match in longer runs with a full window, which have every kind of cost" {
+test "longer runs with a full window match the plain model's, and have every kind of cost" {
   set_time_limit(120s)
   var costs = List<PairCosts>()
   for seed in 0..300 {
     program = crowded_program(u64(seed))
     design = Design { patience: 2 }
     expect_models_costs(program, design, 500)
-
-    var pipeline = Pipeline.new(program, :learn, design, 500)
-    pipeline.run()
-    costs.append(pipeline.tally.pairs.values())
+    costs.append(checked_run(program, :learn, design, 500).tally.pairs.values())
   }
 
-  expect costs.sum(each => each.collisions.times) > 200
-  expect costs.sum(each => each.needed_waits.times) > 200
-  expect costs.sum(each => each.needless_waits.times) > 200
+  expect_every_kind_of_cost(costs)
 }
 
 // This follows the spec's own words, on what the trace says that each load and store did.
@@ -326,7 +352,7 @@ test "a cycle cancels for one cause, and never blames a store that gives the loa
   }
 }
 
-fn with_ideal(loads: [Pc]) -> Design { Design { ideal: Set.of(loads) } }
+// Ideal loads.
 
 test "an ideal load waits for just the stores that give it a byte, under any policy" {
   policy = each(Policy.all)
@@ -350,29 +376,24 @@ test "an ideal load doesn't take a later store for one that has retired from the
   expect costs_of(source, each(Policy.all), with_ideal([2])).is_empty()
 }
 
-fn figures(program: Program, policy: Policy, design: Design) -> (Int, Tally) {
-  var pipeline = Pipeline.new(program, policy, design, 300)
-  pipeline.run()
-  (pipeline.cycle, pipeline.tally)
-}
-
 test "an ideal load never waits needlessly, or changes the result" (seed: u64, machine: Design) {
-  for (program, base) in [(crowded_program(seed), machine), (chasing_program(seed), Design {})] {
+  for (program, base) in crowded_and_chasing(seed, machine) {
     design = Design { ..base, ideal: some_loads(program, seed) }
-    expect_in_order_result(program, design, 300)
     for policy in Policy.all {
-      expect figures(program, policy, design).1.pairs
+      expect checked_run(program, policy, design, 300).tally.pairs
         .all((pair, costs) => not design.ideal.has(pair.load) or costs.needless_waits.times == 0)
     }
   }
 }
 
 test "with every load ideal, nothing collides and the policies agree" (seed: u64, machine: Design) {
-  for (program, base) in [(crowded_program(seed), machine), (chasing_program(seed), Design {})] {
+  for (program, base) in crowded_and_chasing(seed, machine) {
     design = Design { ..base, ideal: program.loads() }
-    (cycle_count, tally) = figures(program, :never_wait, design)
-    expect tally.pairs.all((_, costs) => costs == PairCosts { needed_waits: costs.needed_waits })
-    expect Policy.all.all(policy => figures(program, policy, design) == (cycle_count, tally))
+    expected = checked_run(program, :never_wait, design, 300)
+    expect expected.tally.pairs.all(
+      (_, costs) => costs == PairCosts { needed_waits: costs.needed_waits }
+    )
+    expect Policy.all.all(policy => checked_run(program, policy, design, 300) == expected)
   }
 }
 
@@ -388,14 +409,14 @@ test "ideal loads match the plain model's" (
   expect_models_costs(program, Design { window, width, penalty: penalty - 1, ideal }, 150)
 }
 
-test "they match with a full window too, where stale values make some of them collide" {
+test "ideal loads match the plain model's with a full window, where some of them collide" {
   set_time_limit(120s)
   var collisions = 0
   for seed in 0..150 {
     program = chasing_program(u64(seed))
     design = Design { patience: 2, ideal: some_loads(program, u64(seed)) }
     expect_models_costs(program, design, 300)
-    for pair, costs in figures(program, :never_wait, design).1.pairs {
+    for pair, costs in checked_run(program, :never_wait, design, 300).tally.pairs {
       if design.ideal.has(pair.load) { collisions += costs.collisions.times }
     }
   }
@@ -403,11 +424,7 @@ test "they match with a full window too, where stale values make some of them co
   expect collisions > 50
 }
 
-fn with_timer(max_wait: MaxWait) -> Design { Design { max_wait } }
-
-fn collided(canceled: Size) -> PairCosts {
-  PairCosts { collisions: Cost { times: 1, total: canceled } }
-}
+// The timer.
 
 test "a store that's known as the time runs out is in time, and one a cycle later collides" {
   expect costs_of("{slow_store}ld1 r3, [11]", :wait, with_timer(20)) == [(3, 2, needed(20))]
@@ -437,7 +454,7 @@ test "a load that gives up still waits for a value, and can't collide until it h
   // Its second byte comes from a store whose value is later than the slow store's address.
   source = "{slow_store}div r4, r1, 1\nst1 [12], r4\nld2 r3, [11]"
   expect costs_of(source, :wait, with_timer(5)) == [(5, 2, needless(5))]
-  expect finished(source, :wait, with_timer(5)).0 == finished(source, :never_wait).0
+  expect figures_of(source, :wait, with_timer(5)).cycles == figures_of(source, :never_wait).cycles
 }
 
 test "an ideal load never gives up" {
@@ -450,12 +467,10 @@ type ShortWait = Int where 0 <= it <= 40
 
 // Returns two programs and machines, in which some loads may be ideal.
 fn timed_runs(seed: u64, machine: Design, max_wait: MaxWait) -> List<(Program, Design)> {
-  [(crowded_program(seed), machine), (chasing_program(seed), Design { patience: 2 })].map(
-    ((program, base)) => {
-      ideal = if seed % 3 == 0 { some_loads(program, seed) } else { Set<Pc>() }
-      (program, Design { ..base, max_wait, ideal })
-    }
-  )
+  crowded_and_chasing(seed, machine, Design { patience: 2 }).map(((program, base)) => {
+    ideal = if seed % 3 == 0 { some_loads(program, seed) } else { Set<Pc>() }
+    (program, Design { ..base, max_wait, ideal })
+  })
 }
 
 test "no policy holds a load for longer than the timer" (
@@ -481,8 +496,8 @@ test "no policy holds a load for longer than the timer" (
 
 test "a timer of 0 makes every policy never-wait" (seed: u64, machine: Design) {
   for (program, design) in timed_runs(seed, machine, 0) {
-    expected = figures(program, :never_wait, Design { ..design, max_wait: none })
-    expect Policy.all.all(policy => figures(program, policy, design) == expected)
+    expected = checked_run(program, :never_wait, Design { ..design, max_wait: none }, 300)
+    expect Policy.all.all(policy => checked_run(program, policy, design, 300) == expected)
   }
 }
 
@@ -495,7 +510,8 @@ test "a timer changes nothing if it's too long to run out, or every load is idea
     for design in [long, Design { ..long, max_wait, ideal: program.loads() }] {
       untimed = Design { ..design, max_wait: none }
       expect Policy.all.all(
-        policy => figures(program, policy, design) == figures(program, policy, untimed)
+        policy => checked_run(program, policy, design, 300)
+          == checked_run(program, policy, untimed, 300)
       )
     }
   }
@@ -516,17 +532,15 @@ test "loads that give up match the plain model's" (
   }
 }
 
-test "they match for every short timer with a full window, where waiting has every kind of cost" {
+test "each short timer matches the plain model's with a full window, with every kind of cost" {
   set_time_limit(120s)
   var costs = List<PairCosts>()
   for seed in 0..120 {
     for (program, design) in timed_runs(u64(seed), Design { patience: 2 }, seed % 40) {
       expect_models_costs(program, design, 300)
-      costs.append(figures(program, :wait, design).1.pairs.values())
+      costs.append(checked_run(program, :wait, design, 300).tally.pairs.values())
     }
   }
 
-  expect costs.sum(each => each.collisions.times) > 200
-  expect costs.sum(each => each.needed_waits.times) > 200
-  expect costs.sum(each => each.needless_waits.times) > 200
+  expect_every_kind_of_cost(costs)
 }
