@@ -76,7 +76,7 @@ pub type Pipeline {
   left: Operands = Operands {},
   right: Operands = Operands {},
   unstarted: Slots = 0,
-  calendar: [Slots; calendar_size] = [u64(0); calendar_size],  // what finishes in each coming cycle
+  calendar: [Slots; calendar_size] = [u64(0); calendar_size],  // what is due in each coming cycle
   finished: Slots = 0,
   unit: LoadStoreUnit,
   foresight: Foresight = Foresight.new(),  // only kept up if some load is ideal
@@ -169,7 +169,7 @@ fn Pipeline.speculate(edit self) {
   // None of it reaches the registers or memory.
   claim identical(@state, old @state)
 
-  @finish_due()
+  @resolve_due()
   if @design.max_wait is some(max_wait) { @unit.give_up_long_waits(@window, @cycle, max_wait) }
   @read_ready_loads()
   @start_ready()
@@ -394,12 +394,12 @@ fn Pipeline.read_ready_loads(edit self) {
 
 fn Pipeline.today(self) -> Int { @cycle % calendar_size }
 
-// Returns what's still to finish in this cycle.
+// Returns what's still to be resolved in this cycle.
 fn Pipeline.due(self) -> Slots { @calendar[@today()] }
 
 // The oldest goes first, since it may cancel the others. A collision takes its store's turn, so the
 // loads after that store already heed what was learned from it.
-inline fn Pipeline.finish_due(edit self) {
+inline fn Pipeline.resolve_due(edit self) {
   proved require @is_sound()
   claim @is_sound()
   claim never panics except [count.overflowed]
@@ -408,11 +408,11 @@ inline fn Pipeline.finish_due(edit self) {
   while @due() != 0 {
     invariant @is_consistent(@due()) and @will_cancel_wrong_loads(collision)
 
-    @finish_oldest(collision)
+    @resolve_oldest(collision)
   }
 }
 
-inline fn Pipeline.finish_oldest(edit self, collision: (Slot, Slot)?) {
+inline fn Pipeline.resolve_oldest(edit self, collision: (Slot, Slot)?) {
   proved require @is_consistent(@due()) and @will_cancel_wrong_loads(collision) and @due() != 0
   claim @is_consistent(@due())
   claim @will_cancel_wrong_loads(collision)
@@ -420,7 +420,7 @@ inline fn Pipeline.finish_oldest(edit self, collision: (Slot, Slot)?) {
   claim never panics except [count.overflowed]
 
   slot = @window.oldest(@due())
-  @finish(slot)
+  @resolve(slot)
   prove every load in 0..slot_count {
     if @unit.has_read(load) and (old self).is_on_wrong_path(load) { @is_on_wrong_path(load) }
   } by {
@@ -528,15 +528,17 @@ inline fn Pipeline.judge(self, too_early: Slots) -> (Slot, Slot)? {
   (load, @window.newest(@due() & @unit.suppliers_of(@window, load)))
 }
 
-fn Pipeline.finish(edit self, slot: Slot) {
+// Acts on an instruction that's due. That finishes it, unless it's a load that's only getting its
+// address.
+fn Pipeline.resolve(edit self, slot: Slot) {
   proved require @is_consistent(@due()) and has(@due(), slot)
   claim @is_consistent(@due()) and @keeps_loads(old self)
   claim never panics except [count.overflowed]
   claim (old self).is_mispredicted(slot) or @keeps_suppliers(old self)
-  claim @has_finished(old self, slot)
+  claim differs_by_resolving(old self, self, slot)
 
   @calendar[@today()] &= ~only(slot)
-  prove @is_finishing(slot) and @has_valid_stages()
+  prove @is_resolving(slot) and @has_valid_stages()
   prove @follows_path(@window.size, @fetch_pc) by {
     unfold (old self).follows_path(@window.size, @fetch_pc)
   }
@@ -552,13 +554,13 @@ fn Pipeline.finish(edit self, slot: Slot) {
     :load if not @unit.has_read(slot) => @address_load(slot)
     :load => @publish(slot, @unit.accesses.values[slot])
     :branch if @is_mispredicted(slot) => @correct_branch(slot)
-    :branch | :store | :jump | :halt => @complete(slot)
+    :branch | :store | :jump | :halt => @finish_without_result(slot)
   }
 }
 
 inline fn Pipeline.address_load(edit self, load: Slot) {
   proved require @is_consistent(@due())
-    and @is_finishing(load)
+    and @is_resolving(load)
     and @form(load) == :load
     and not @unit.has_read(load)
   claim @is_consistent(@due()) and @keeps_loads(old self) and @keeps_suppliers(old self)
@@ -568,9 +570,8 @@ inline fn Pipeline.address_load(edit self, load: Slot) {
   @unit.set_load_address(@window, load, instruction.span(@right.values[load]), @cycle, foreseen)
 }
 
-// Finishes an instruction that has no result to pass on.
-inline fn Pipeline.complete(edit self, slot: Slot) {
-  proved require @is_consistent(@due() | only(slot)) and @is_finishing(slot)
+inline fn Pipeline.finish_without_result(edit self, slot: Slot) {
+  proved require @is_consistent(@due() | only(slot)) and @is_resolving(slot)
   proved require @form(slot) is :branch | :store | :jump | :halt and not @is_mispredicted(slot)
   claim @is_consistent(@due()) and @finished == old @finished | only(slot)
 
@@ -579,9 +580,10 @@ inline fn Pipeline.complete(edit self, slot: Slot) {
   prove @has_operands(:right) by { unfold (old self).has_operands(:right) }
 }
 
+// Finishes an instruction, and passes its result to those that are waiting for it.
 inline fn Pipeline.publish(edit self, slot: Slot, value: u64) {
   proved require @is_consistent(@due())
-    and @is_finishing(slot)
+    and @is_resolving(slot)
     and @form(slot) is :move | :arithmetic | :load
   proved require @is_value_of(slot, value)
   claim @is_consistent(@due()) and @keeps_loads(old self)
@@ -622,12 +624,12 @@ inline fn Pipeline.is_mispredicted(self, slot: Slot) -> Bool {
 }
 
 fn Pipeline.correct_branch(edit self, slot: Slot) {
-  proved require @is_consistent(@due()) and @is_finishing(slot) and @is_mispredicted(slot)
+  proved require @is_consistent(@due()) and @is_resolving(slot) and @is_mispredicted(slot)
   claim @is_consistent(@due()) and @keeps_loads(old self)
   claim never panics except [count.overflowed]
   claim @window == Window { head: old @window.head, size: @window.age_rank(slot) + 1 }
   claim every other in 0..slot_count {
-    has(@due(), other) == (has((old self).due(), other) and @holds(other))
+    has(@due(), other) == (has((old self).due(), other) and @is_in_window(other))
   }
 
   claim every other in 0..slot_count {
@@ -648,7 +650,7 @@ fn Pipeline.correct_branch(edit self, slot: Slot) {
 
 // Cancels a load that collided with a store, and everything after it.
 fn Pipeline.redo(edit self, load: Slot, store: Slot) {
-  proved require @is_consistent(@due()) and @holds(load)
+  proved require @is_consistent(@due()) and @is_in_window(load)
 
   // A collision is never blamed on a store that gives the load nothing.
   proved require @unit.has_read(load) and @unit.supplies(@window.head, store, load)
@@ -656,7 +658,7 @@ fn Pipeline.redo(edit self, load: Slot, store: Slot) {
   claim never panics except [count.overflowed]
   claim @window == Window { head: old @window.head, size: @window.age_rank(load) }
   claim every other in 0..slot_count {
-    has(@due(), other) == (has((old self).due(), other) and @holds(other))
+    has(@due(), other) == (has((old self).due(), other) and @is_in_window(other))
   }
 
   prove @is_from_code(load) and @is_from_code(store)
@@ -672,14 +674,14 @@ fn Pipeline.redo(edit self, load: Slot, store: Slot) {
 fn Pipeline.restart(edit self, kept: Size, pc: Pc, cause: Cause) {
   proved require kept <= @window.size and @follows_path(kept, pc) and @has_valid_slots(@due())
   proved require every slot in 0..slot_count {
-    if @holds(slot) { @is_from_code(slot) }
+    if @is_in_window(slot) { @is_from_code(slot) }
   }
 
   claim @is_consistent(@due()) and @keeps_loads(old self)
   claim never panics except [count.overflowed]
   claim @window == Window { head: old @window.head, size: kept }
   claim every slot in 0..slot_count {
-    has(@due(), slot) == (has((old self).due(), slot) and @holds(slot))
+    has(@due(), slot) == (has((old self).due(), slot) and @is_in_window(slot))
   }
 
   if @is_tracing {
@@ -702,7 +704,7 @@ fn Pipeline.restart(edit self, kept: Size, pc: Pc, cause: Cause) {
   prove @has_operands(:right) by { canceling_keeps_operands(old self, self, :right, canceled) }
   prove every day in 0..calendar_size {
     every slot in 0..slot_count {
-      has(@calendar[day], slot) == (has((old @calendar)[day], slot) and @holds(slot))
+      has(@calendar[day], slot) == (has((old @calendar)[day], slot) and @is_in_window(slot))
     }
   }
 

@@ -1,8 +1,8 @@
-// Why fetching, finishing, canceling and retiring keep the pipeline's rules.
+// Why fetching, resolving, canceling and retiring keep the pipeline's rules.
 part of pipeline
 
 // Whether the window has one more instruction, in this slot.
-spec fn has_fetched(before: Pipeline, now: Pipeline, slot: Slot) -> Bool {
+spec fn differs_by_fetching(before: Pipeline, now: Pipeline, slot: Slot) -> Bool {
   now.window.head == before.window.head
     and now.window.size == before.window.size + 1
     and now.window.age_rank(slot) == before.window.size
@@ -12,7 +12,7 @@ spec fn has_fetched(before: Pipeline, now: Pipeline, slot: Slot) -> Bool {
 }
 
 proof fn fetching_follows_the_path(before: Pipeline, now: Pipeline, slot: Slot) {
-  require has_fetched(before, now, slot)
+  require differs_by_fetching(before, now, slot)
     and before.follows_path(before.window.size, before.fetch_pc)
   require now.entries[slot].pc == before.fetch_pc
     and now.is_from_code(slot)
@@ -24,7 +24,7 @@ proof fn fetching_keeps_operands(before: Pipeline, now: Pipeline, side: Side, sl
   spec was = before.operands(side)
   spec operands = now.operands(side)
 
-  require has_fetched(before, now, slot)
+  require differs_by_fetching(before, now, slot)
     and before.has_operands(side)
     and now.has_operand(side, slot)
   require now.finished == before.finished and now.state.registers == before.state.registers
@@ -53,7 +53,7 @@ proof fn fetching_keeps_operands(before: Pipeline, now: Pipeline, side: Side, sl
   claim now.has_operands(side)
 
   prove every other in 0..slot_count {
-    if before.holds(other) { now.producer(side, other) == before.producer(side, other) }
+    if before.is_in_window(other) { now.producer(side, other) == before.producer(side, other) }
   } by {
     newer_slots_are_ignored(
       now.window.head,
@@ -66,26 +66,44 @@ proof fn fetching_keeps_operands(before: Pipeline, now: Pipeline, side: Side, sl
   prove every other in 0..slot_count { now.has_operand(side, other) }
 }
 
+// What resolving an instruction does to the window, and to the others that are due.
+spec fn differs_by_resolving(before: Pipeline, now: Pipeline, slot: Slot) -> Bool {
+  now.window.head == before.window.head
+    and now.window.size
+      == (if before.is_mispredicted(slot) {
+        now.window.age_rank(slot) + 1
+      } else {
+        before.window.size
+      })
+    and every other in 0..slot_count {
+      has(now.due(), other)
+          == (has(before.due(), other) and other != slot and now.is_in_window(other))
+        and if has(now.due(), other) { now.is_mispredicted(other) == before.is_mispredicted(other) }
+    }
+}
+
 // An instruction after a mispredicted branch is either canceled, or has that branch still to come.
-proof fn it_stays_on_the_wrong_path(before: Pipeline, now: Pipeline, finished: Slot, slot: Slot) {
-  require now.has_finished(before, finished) and now.holds(slot) and before.is_on_wrong_path(slot)
+proof fn it_stays_on_the_wrong_path(before: Pipeline, now: Pipeline, resolved: Slot, slot: Slot) {
+  require differs_by_resolving(before, now, resolved)
+    and now.is_in_window(slot)
+    and before.is_on_wrong_path(slot)
   claim now.is_on_wrong_path(slot)
 }
 
 proof fn it_stays_a_collision(
   before: Pipeline,
   now: Pipeline,
-  finished: Slot,
+  resolved: Slot,
   load: Slot,
   store: Slot,
 ) {
-  require now.has_finished(before, finished)
-    and (before.is_mispredicted(finished) or now.keeps_suppliers(before))
+  require differs_by_resolving(before, now, resolved)
+    and (before.is_mispredicted(resolved) or now.keeps_suppliers(before))
   require before.is_collision(load, store)
     and has(before.due(), store)
-    and has(before.due(), finished)
-  require not is_older(before.window.head, store, finished)
-  claim now.is_collision(load, store) and has(now.due(), store) == (store != finished)
+    and has(before.due(), resolved)
+  require not is_older(before.window.head, store, resolved)
+  claim now.is_collision(load, store) and has(now.due(), store) == (store != resolved)
 }
 
 // An instruction's producers come before it, so none of them is canceled unless it is too.
@@ -95,7 +113,7 @@ proof fn canceling_keeps_operands(before: Pipeline, now: Pipeline, side: Side, c
 
   require before.has_operands(side) and now.entries == before.entries and now.state == before.state
   require now.window.head == before.window.head and now.window.size <= before.window.size
-  require every slot in 0..slot_count { now.holds(slot) == not has(canceled, slot) }
+  require every slot in 0..slot_count { now.is_in_window(slot) == not has(canceled, slot) }
   require now.finished == before.finished & ~canceled
   require operands.values == was.values and operands.missing == was.missing & ~canceled
   require every i in 0..register_count { now.writers[i] == before.writers[i] & ~canceled }
@@ -104,7 +122,7 @@ proof fn canceling_keeps_operands(before: Pipeline, now: Pipeline, side: Side, c
   claim now.has_operands(side)
 
   prove every slot in 0..slot_count {
-    if now.holds(slot) { now.producer(side, slot) == before.producer(side, slot) }
+    if now.is_in_window(slot) { now.producer(side, slot) == before.producer(side, slot) }
   } by {
     newer_slots_are_ignored(
       now.window.head,
@@ -153,7 +171,7 @@ proof fn the_oldest_runs_in_order(pipeline: Pipeline, slot: Slot) {
   }
 
   instruction = pipeline.entries[slot].instruction
-  prove pipeline.holds(slot)
+  prove pipeline.is_in_window(slot)
     and pipeline.is_from_code(slot)
     and pipeline.has_operand(:left, slot)
     and pipeline.has_operand(:right, slot)
@@ -166,7 +184,7 @@ proof fn the_oldest_runs_in_order(pipeline: Pipeline, slot: Slot) {
 }
 
 // Whether the oldest instruction, in this slot, has left the window.
-spec fn has_retired(before: Pipeline, now: Pipeline, slot: Slot) -> Bool {
+spec fn differs_by_retiring(before: Pipeline, now: Pipeline, slot: Slot) -> Bool {
   slot == before.window.head
     and now.window.head == (slot + 1) % slot_count
     and now.window.size == before.window.size - 1
@@ -175,14 +193,15 @@ spec fn has_retired(before: Pipeline, now: Pipeline, slot: Slot) -> Bool {
 }
 
 proof fn retiring_follows_the_path(before: Pipeline, now: Pipeline, slot: Slot) {
-  require has_retired(before, now, slot) and before.follows_path(before.window.size, now.fetch_pc)
+  require differs_by_retiring(before, now, slot)
+    and before.follows_path(before.window.size, now.fetch_pc)
   require after(now.program, now.retired).pc == before.pc_after(slot)
   claim now.follows_path(now.window.size, now.fetch_pc)
 }
 
 // An operand that came from the oldest instruction is now in its register.
 proof fn retiring_keeps_operands(before: Pipeline, now: Pipeline, side: Side, slot: Slot) {
-  require has_retired(before, now, slot)
+  require differs_by_retiring(before, now, slot)
     and before.has_operands(side)
     and now.operands(side) == before.operands(side)
   require has(before.finished, slot) and now.finished == before.finished & ~only(slot)
@@ -200,7 +219,10 @@ proof fn retiring_keeps_operands(before: Pipeline, now: Pipeline, side: Side, sl
 
   claim now.has_operands(side)
 
-  prove every other in 0..slot_count { now.holds(other) == (before.holds(other) and other != slot) }
+  prove every other in 0..slot_count {
+    now.is_in_window(other) == (before.is_in_window(other) and other != slot)
+  }
+
   prove every other in 0..slot_count {
     if other != slot {
       now.producer(side, other)

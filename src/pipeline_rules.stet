@@ -10,7 +10,7 @@ pub spec fn Pipeline.is_sound(self) -> Bool { @is_consistent(0) and @has_right_l
 
 pub spec fn Pipeline.is_empty(self) -> Bool { @window.size == 0 }
 
-// During a cycle, the stores that are due have their addresses before they finish.
+// During a cycle, the stores that are due have their addresses before they're resolved.
 spec fn Pipeline.is_consistent(self, addressed: Slots) -> Bool {
   @follows_path(@window.size, @fetch_pc) and @has_valid_slots(addressed)
 }
@@ -26,7 +26,7 @@ spec fn Pipeline.has_valid_slots(self, addressed: Slots) -> Bool {
     and @has_origins()
 }
 
-spec fn Pipeline.holds(self, slot: Slot) -> Bool { @window.age_rank(slot) < @window.size }
+spec fn Pipeline.is_in_window(self, slot: Slot) -> Bool { @window.age_rank(slot) < @window.size }
 
 spec fn Pipeline.form(self, slot: Slot) -> Form { @entries[slot].instruction.opcode.form }
 
@@ -70,8 +70,8 @@ spec fn Pipeline.pc_after(self, slot: Slot) -> Int {
 // an instruction that has been canceled.
 spec fn Pipeline.has_valid_stages(self) -> Bool {
   (every slot in 0..slot_count {
-    @unit.is_store(slot) == (@holds(slot) and @form(slot) == :store)
-      and (if has(@unstarted, slot) { @holds(slot) })
+    @unit.is_store(slot) == (@is_in_window(slot) and @form(slot) == :store)
+      and (if has(@unstarted, slot) { @is_in_window(slot) })
       and (if has(@finished, slot) { @has_started(slot) and not @unit.is_waiting(slot) })
       and (if @unit.is_waiting(slot) or @unit.has_read(slot) {
         @has_started(slot) and @form(slot) == :load
@@ -97,7 +97,7 @@ spec fn Pipeline.has_valid_stages(self) -> Bool {
 }
 
 spec fn Pipeline.has_started(self, slot: Slot) -> Bool {
-  @holds(slot) and not has(@unstarted, slot)
+  @is_in_window(slot) and not has(@unstarted, slot)
 }
 
 spec fn Pipeline.has_addressed(self, addressed: Slots) -> Bool {
@@ -111,7 +111,9 @@ spec fn Pipeline.tracks_writers(self) -> Bool {
   every register in 0..register_count {
     every slot in 0..slot_count {
       has(@writers[register], slot)
-        == (@holds(slot) and register != 0 and @entries[slot].instruction.destination == register)
+        == (@is_in_window(slot)
+          and register != 0
+          and @entries[slot].instruction.destination == register)
     }
   }
 }
@@ -132,7 +134,7 @@ spec fn Pipeline.producer(self, side: Side, slot: Slot) -> Slot? {
 }
 
 spec fn Pipeline.awaits(self, side: Side, slot: Slot, writer: Slot) -> Bool {
-  @holds(slot) and @producer(side, slot) == writer and not has(@finished, writer)
+  @is_in_window(slot) and @producer(side, slot) == writer and not has(@finished, writer)
 }
 
 // An operand is its producer's result once there is one, or the register if there's no producer.
@@ -147,7 +149,7 @@ spec fn Pipeline.has_operands(self, side: Side) -> Bool {
 
 spec fn Pipeline.has_operand(self, side: Side, slot: Slot) -> Bool {
   (is_missing, value) = (has(@operands(side).missing, slot), @operands(side).values[slot])
-  if not @holds(slot) { return not is_missing }
+  if not @is_in_window(slot) { return not is_missing }
   writer = @producer(side, slot)
     else return not is_missing and value == @state.registers[@register(side, slot)]
   if has(@finished, writer) {
@@ -194,7 +196,7 @@ spec fn Pipeline.can_start(self, slot: Slot) -> Bool {
 }
 
 // Whether an instruction has just been taken out of the calendar.
-spec fn Pipeline.is_finishing(self, slot: Slot) -> Bool {
+spec fn Pipeline.is_resolving(self, slot: Slot) -> Bool {
   @has_started(slot)
     and not has(@finished, slot)
     and not @unit.is_waiting(slot)
@@ -212,7 +214,7 @@ spec fn Pipeline.is_too_early(self, load: Slot, stores: Slots) -> Bool {
 spec fn Pipeline.is_collision(self, load: Slot, store: Slot) -> Bool {
   @unit.has_read(load)
     and @unit.supplies(@window.head, store, load)
-    and @holds(load)
+    and @is_in_window(load)
     and is_older(@window.head, store, load)
     and every slot in 0..slot_count {
       if has(@due(), slot) and is_older(@window.head, slot, load) { not @is_mispredicted(slot) }
@@ -241,26 +243,11 @@ spec fn Pipeline.will_cancel_wrong_loads(self, collision: (Slot, Slot)?) -> Bool
   }
 }
 
-// Whether a mispredicted branch before this instruction is about to finish.
+// Whether a mispredicted branch before this instruction is about to be resolved.
 spec fn Pipeline.is_on_wrong_path(self, slot: Slot) -> Bool {
   any branch in 0..slot_count {
     has(@due(), branch) and @is_mispredicted(branch) and is_older(@window.head, branch, slot)
   }
-}
-
-// What finishing an instruction does to the window, and to the others that are due.
-spec fn Pipeline.has_finished(self, before: Pipeline, slot: Slot) -> Bool {
-  @window.head == before.window.head
-    and @window.size
-      == (if before.is_mispredicted(slot) {
-        @window.age_rank(slot) + 1
-      } else {
-        before.window.size
-      })
-    and every other in 0..slot_count {
-      has(@due(), other) == (has(before.due(), other) and other != slot and @holds(other))
-        and if has(@due(), other) { @is_mispredicted(other) == before.is_mispredicted(other) }
-    }
 }
 
 // Whether a change has left each load that has read as right as it was.
