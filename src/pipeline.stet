@@ -16,11 +16,12 @@ import ./meaning {
   Machine, after, can_reach, has_newest_bytes, is_result, loads_have_the_newest_bytes, next,
   stops_after,
 }
+import ./operands { Operands, Source }
 import ./policy { MaxWait, Pair, Policy }
 import ./tally { Tally }
 import ./window {
-  Slot, Slots, Window, each_slot, has, is_older, newest_before, only, slot_count, slots_where,
-  newer_slots_are_ignored, the_oldest_slot_leaves,
+  Slot, Slots, Window, each_slot, has, is_older, newest_before, only, remove_from_each, slot_count,
+  slots_where, newer_slots_are_ignored, the_oldest_slot_leaves,
 }
 
 // The cycles from a load's read until its value can be used, whether or not it's forwarded.
@@ -49,13 +50,6 @@ type Entry {
   is_taken: Bool = false,  // for a branch, the guess until it has executed
 }
 
-// One of the two register operands, for every slot.
-type Operands {
-  values: [u64; slot_count] = [u64(0); slot_count],
-  missing: Slots = 0,
-  readers: [Slots; slot_count] = [u64(0); slot_count],  // who is waiting for each slot's result
-}
-
 pub type Pipeline {
   pub readonly program: ProofOnly<Program>,
   code: [Instruction],
@@ -73,8 +67,8 @@ pub type Pipeline {
   window: Window = Window {},
   entries: [Entry; slot_count] = [Entry {}; slot_count],
   writers: [Slots; register_count] = [u64(0); register_count],
-  left: Operands = Operands {},
-  right: Operands = Operands {},
+  left: Operands = Operands.new(),
+  right: Operands = Operands.new(),
   unstarted: Slots = 0,
   calendar: [Slots; calendar_size] = [u64(0); calendar_size],  // what is due in each coming cycle
   finished: Slots = 0,
@@ -258,8 +252,6 @@ inline fn Pipeline.fetch_one(edit self) {
   prove @has_results()
 }
 
-type Source = known(u64) | result_of(Slot)
-
 inline fn Pipeline.source_of(self, register: Register) -> Source {
   claim every slot in 0..slot_count {
     if (every other in 0..slot_count {
@@ -280,62 +272,6 @@ inline fn Pipeline.source_of(self, register: Register) -> Source {
   if @writers[register] == 0 { return :known(@state.registers[register]) }
   writer = @window.newest(@writers[register])
   if has(@finished, writer) { :known(@entries[writer].value) } else { :result_of(writer) }
-}
-
-inline fn Operands.connect(edit self, slot: Slot, source: Source) {
-  claim @missing == if source is :known(_) { old @missing } else { old @missing | only(slot) }
-  claim @values
-    == if source is :known(value) { (old @values).with_item_at(slot, value) } else { old @values }
-  claim every writer in 0..slot_count {
-    every other in 0..slot_count {
-      has(@readers[writer], other)
-        == (has((old @readers)[writer], other) or (other == slot and source == :result_of(writer)))
-    }
-  }
-
-  match source {
-    :known(value) => @values[slot] = value
-    :result_of(writer) => {
-      @missing |= only(slot)
-      @readers[writer] |= only(slot)
-    }
-  }
-}
-
-// Passes a result to the instructions that are waiting for it, and returns them.
-inline fn Operands.deliver(edit self, writer: Slot, value: u64) -> Slots {
-  claim result == old @readers[writer] and @missing == old @missing & ~result
-  claim @readers == (old @readers).with_item_at(writer, 0)
-  claim every slot in 0..slot_count {
-    @values[slot] == if has(result, slot) { value } else { (old @values)[slot] }
-  }
-
-  readers = replace(edit @readers[writer], 0)
-  for reader in each_slot(readers) {
-    invariant every slot in 0..slot_count {
-      if has(_rest.left, slot) {
-        has(readers, slot)
-      } else {
-        @values[slot] == if has(readers, slot) { value } else { (old @values)[slot] }
-      }
-    }
-
-    @values[reader] = value
-  }
-
-  @missing &= ~readers
-  readers
-}
-
-fn Operands.cancel(edit self, slots: Slots) {
-  @missing &= ~slots
-  remove_from_each(edit @readers, slots)
-}
-
-inline fn remove_from_each(edit sets: [Slots], slots: Slots) {
-  claim every i in 0..sets.size { sets[i] == (old sets)[i] & ~slots }
-
-  for edit set in sets { set &= ~slots }
 }
 
 // Starts the oldest instructions that have their operands. A store works out its address without

@@ -56,6 +56,12 @@ pub inline fn slots_where(slots: Slots, keep: fn(Slot) -> Bool) -> Slots {
   kept
 }
 
+pub inline fn remove_from_each(edit sets: [Slots], slots: Slots) {
+  claim every i in 0..sets.size { sets[i] == (old sets)[i] & ~slots }
+
+  for edit set in sets { set &= ~slots }
+}
+
 // The oldest instruction is in the slot `head`, and the others follow it around the ring.
 pub data Window { head: Slot = 0, size: Occupancy = 0 }
 type Occupancy = Int where 0 <= it <= slot_count
