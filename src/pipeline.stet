@@ -3,7 +3,10 @@
 // Instructions are fetched in order along the predicted path, execute as soon as they have their
 // operands, and retire in order. Only retiring changes the registers or memory, so canceling an
 // instruction is just forgetting it. Values really flow between instructions, even on a wrong path.
-part pipeline_rules, pipeline_lemmas
+//
+// This file has the stages of a cycle. Its parts have the work that only ideal loads or a trace
+// need, the rules that the stages keep, and the lemmas that say why they do.
+part pipeline_foresight, pipeline_trace, pipeline_rules, pipeline_lemmas
 
 import ./branch_predictor { BranchPredictor }
 import ./count
@@ -124,23 +127,6 @@ pub fn Pipeline.run(edit self) {
   while not @is_done() { @step() }
 }
 
-// Runs it, and passes on each instruction as it retires or is canceled.
-pub fn Pipeline.run_with_trace<E>(edit self, observe: fn(Event) fails E) {
-  proved require @is_sound() and @is_empty()
-  claim if succeeds { is_result(@program, @limit, @state) }
-
-  @is_tracing = true
-  while not @is_done() {
-    invariant @is_sound()
-
-    @step()
-    for event in @events { observe(event) }
-    @events.clear()
-  }
-
-  prove stops_after(@program, @limit, @retired)
-}
-
 fn Pipeline.step(edit self) {
   proved require @is_sound()
   claim @is_sound()
@@ -180,24 +166,6 @@ fn Pipeline.fetch(edit self) {
     if @fetch_pc >= @code.size { return }
     @fetch_one()
     if not @design.ideal.is_empty() { @foresee(@window.slot_at(@window.size - 1)) }
-  }
-}
-
-// Works out what an instruction that has just been fetched would do in order.
-fn Pipeline.foresee(edit self, slot: Slot) {
-  instruction = @entries[slot].instruction
-  (left, right) = (@foreseen(instruction.left, slot), @foreseen(instruction.right, slot))
-  stores = @unit.stores() & @window.older_than(slot)
-  @foresight.run(@window, slot, instruction, left, right, stores, @state.memory)
-}
-
-// Returns what a register would hold if the instructions before this one ran in order.
-fn Pipeline.foreseen(self, register: Register, slot: Slot) -> u64 {
-  writers = @writers[register] & @window.older_than(slot)
-  if writers == 0 {
-    @state.registers[register]
-  } else {
-    @foresight.results[@window.newest(writers)]
   }
 }
 
@@ -711,28 +679,3 @@ inline fn Pipeline.retire_oldest(edit self) {
 }
 
 fn Pipeline.number_of(self, slot: Slot) -> Number { count.plus(@retired, @window.age_rank(slot)) }
-
-fn Pipeline.record(edit self, slot: Slot, take fate: Fate) {
-  proved require @is_from_code(slot)
-
-  Entry { pc, fetched, .. } = @entries[slot]
-  @events.push(Event { number: @number_of(slot), pc, fetched, cycle: @cycle, fate })
-}
-
-fn Pipeline.record_origins(edit self, load: Slot) {
-  @origins[load] = @unit.supplier_of_each_byte(@window, load).map(supplier => {
-    if supplier is some(store) { Origin.store(@number_of(store)) } else { Origin.memory }
-  })
-}
-
-fn Pipeline.effect_of(self, slot: Slot) -> Effect {
-  (span, value) = (@unit.accesses.spans[slot], @unit.accesses.values[slot])
-  match @entries[slot].instruction.opcode.form {
-    :load => {
-      origins = @origins.get(slot) else panic("a load reads before it retires")
-      :loaded(span, value, origins, @unit.waits_of(slot))
-    }
-    :store => :stored(span, value)
-    :move | :arithmetic | :branch | :jump | :halt => :other
-  }
-}
