@@ -1,5 +1,6 @@
-// Turns a program back into assembly text.
+// Turns a program, or what it leaves in memory, back into assembly text.
 import ./isa { Instruction, Program }
+import ./memory { Memory }
 
 const bytes_per_line = 16
 
@@ -12,8 +13,16 @@ pub fn listing(program: Program) -> Text {
   text + data_lines(program.data)
 }
 
+// Leaves out the rows that are all zero.
+pub fn memory_dump(memory: Memory) -> Text {
+  claim never panics
+
+  last = memory.bytes.find_last_where(byte => byte != 0) else return ""
+  data_lines(memory.bytes[..last + 1])
+}
+
 // Rows of zeros are left out, apart from the last, which gives the size.
-pub fn data_lines(data: [u8]) -> Text {
+fn data_lines(data: [u8]) -> Text {
   var text = ""
   for start in 0..data.size by bytes_per_line {
     row = data[start..].first_items(bytes_per_line)

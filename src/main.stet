@@ -21,6 +21,7 @@ import ./policy { MaxWait, Policy }
 import ./report
 import ./trace
 import ./worth
+import ./worth_report { worth_report }
 
 // No file is changed but by a save, and none is saved without a look at what it would replace.
 // These are here, and not in saving.stet, so that they cover the whole command.
@@ -124,12 +125,12 @@ fn print(text: Str) {
 fn print_comparison(program: Program, options: RunOptions) {
   runs = comparison.compare(program, options.machine.design(program), options.machine.limit)
   print(report.report(program.code, runs, options.top))
-  if options.memory { print(report.memory_dump(runs[0].state.memory)) }
+  if options.memory { print(listing.memory_dump(runs[0].state.memory)) }
 }
 
 fn print_worth(program: Program, options: WorthOptions) {
   (design, limit) = (options.machine.design(program), options.machine.limit)
-  print(report.worth_report(program.code, worth.assess(program, design, limit, options.top)))
+  print(worth_report(program.code, worth.assess(program, design, limit, options.top)))
 }
 
 fn print_trace(program: Program, options: TraceOptions) {

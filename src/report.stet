@@ -1,12 +1,11 @@
-// Lays out the three policies' costs, and the instruction pairs that are responsible.
+// Lays out what `run` found: the three policies' costs, the instruction pairs that are responsible,
+// and how the program ended.
 import unicode { format_table }
 import ./comparison { Run }
 import ./count
 import ./isa { Instruction, Pc, Registers }
-import ./listing { assembly, data_lines }
-import ./memory { Memory }
+import ./listing { assembly }
 import ./tally { Cost, PairCosts }
-import ./worth { Ranking, Worth }
 
 table Charge     | title: Str       | unit: Str {
   needed_waits   | "needed waits"   | "cycles held"
@@ -115,14 +114,14 @@ fn culprits(code: [Instruction], run: Run, charge: Charge, top: Size) -> Text? {
   "{run.policy.label}: {charge.title}\n{format_table(rows, [:right, :right])}{rest}"
 }
 
-fn cite(code: [Instruction], pc: Pc) -> Text { "{pc}: {assembly(code[pc])}" }
+pub fn cite(code: [Instruction], pc: Pc) -> Text { "{pc}: {assembly(code[pc])}" }
 
 fn ending(run: Run) -> Text {
   "{how_it_ended(run)}\nAll three policies left the same registers and memory.\n"
     + register_table(run.state.registers)
 }
 
-fn how_it_ended(run: Run) -> Text {
+pub fn how_it_ended(run: Run) -> Text {
   instructions =
     "{run.instructions.with_commas()} instruction{if run.instructions == 1 { "" } else { "s" }}"
   how = if run.has_ended { "The program ended" } else { "The limit stopped the program" }
@@ -138,44 +137,4 @@ fn register_table(registers: Registers) -> Text {
   }
 
   format_table(rows, [:left, :left, :right])
-}
-
-// Says how far each policy is from the ideal run, and what each of its picks saves.
-pub fn worth_report(code: [Instruction], worth: Worth) -> Text {
-  require worth.rankings.size > 0
-  proved require every ranking in worth.rankings { ranking.is_about(code.size) }
-  claim never panics
-
-  var text = "{how_it_ended(worth.rankings[0].run)}\n"
-  text.add("With every load ideal, it takes {worth.ideal_cycles.with_commas()} cycles.\n")
-  for ranking in worth.rankings { text.add("\n{savings(code, ranking, worth.ideal_cycles)}") }
-  text
-}
-
-// A load that reads sooner can delay other work, so any of these differences may be negative.
-fn savings(code: [Instruction], ranking: Ranking, ideal_cycles: Size) -> Text {
-  var cycles = ranking.run.cycles
-  lost = cycles - ideal_cycles
-  title = "{ranking.run.policy.label}: {cycles.with_commas()} cycles, {lost.with_commas()} lost\n"
-  if ranking.picks.is_empty() { return title }
-
-  var rows: List<List<Text>> = [["saves", "still lost", "load"]]
-  for pick in ranking.picks {
-    rows.push([
-      (cycles - pick.cycles).with_commas(),
-      (pick.cycles - ideal_cycles).with_commas(),
-      cite(code, pick.load),
-    ])
-    cycles = pick.cycles
-  }
-
-  title + format_table(rows, [:right, :right])
-}
-
-// Leaves out the rows that are all zero.
-pub fn memory_dump(memory: Memory) -> Text {
-  claim never panics
-
-  last = memory.bytes.find_last_where(byte => byte != 0) else return ""
-  data_lines(memory.bytes[..last + 1])
 }
