@@ -52,7 +52,7 @@ fn summary(runs: [Run]) -> Text {
   rows.append(
     cost_rows(
       "mispredicted branches",
-      Charge.collisions.unit,
+      "instructions canceled",
       runs,
       run => run.tally.mispredictions,
     )
@@ -122,10 +122,8 @@ fn ending(run: Run) -> Text {
 }
 
 pub fn how_it_ended(run: Run) -> Text {
-  instructions =
-    "{run.instructions.with_commas()} instruction{if run.instructions == 1 { "" } else { "s" }}"
   how = if run.has_ended { "The program ended" } else { "The limit stopped the program" }
-  "{how} after {instructions}."
+  "{how} after {run.instructions.with_noun("instruction", "instructions")}."
 }
 
 fn register_table(registers: Registers) -> Text {
