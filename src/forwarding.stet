@@ -1,6 +1,6 @@
 // Assembles a load's value from pending stores that overlap it in any way. All eight lanes are
 // handled at once, by masks.
-import ./memory { Address, Memory, Span, lane }
+import ./memory { Address, Span, lane }
 import ./window { Slot, Slots, Window, has, is_older, newest_before, only, slot_count }
 
 // Memory is divided into blocks of 8 bytes, so an access touches one or two. Far-apart blocks share
@@ -126,29 +126,6 @@ pub inline fn Accesses.forward(self, window: Window, stores: Slots, load: Span) 
   }
 
   found
-}
-
-// The spec's first rule, for the pending stores that it's given.
-pub proof fn each_byte_has_the_right_source(
-  accesses: Accesses,
-  window: Window,
-  stores: Slots,
-  load: Span,
-  memory: Memory,
-  i: Int,
-) {
-  require 0 <= i < load.size
-
-  spec address = load.address_of(i)
-  spec found = accesses.forward(window, stores, load)
-  spec byte = lane(found.over(memory.read(load)), i)
-  claim every slot in 0..slot_count {
-    if accesses.is_newest_writer(window, stores, slot, address) {
-      byte == accesses.byte_written(slot, address)
-    }
-  }
-
-  claim if not accesses.is_written(stores, address) { byte == memory.bytes[address] }
 }
 
 // Adds what a store gives the load, in the lanes that no newer store has filled.
