@@ -1,4 +1,5 @@
-// Runs a program one instruction at a time. This defines the answer that every policy has to give.
+// Runs a program one instruction at a time, so that each policy's answer can be checked as the
+// command runs. meaning.stet defines the right answer, and this is proved to give it.
 import ./count
 import ./isa { Instruction, Pc, Program, State }
 import ./meaning { Machine, after, can_reach, is_result, stops_after }
