@@ -4,10 +4,12 @@ import ./isa { Pc, Program }
 // Each holds the text as it was given.
 pub type Problem = malformed(list: Text) | no_load(position: Text)
 
-pub fn Problem.message(self) -> Text {
-  match self {
-    :malformed(list) => "'{list}' isn't 'all', or positions that are separated by commas"
-    :no_load(position) => "there's no load at position {position}"
+Problem is Shown {
+  fn text(self) -> Text {
+    match self {
+      :malformed(list) => "'{list}' isn't 'all', or positions that are separated by commas"
+      :no_load(position) => "there's no load at position {position}"
+    }
   }
 }
 

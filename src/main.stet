@@ -89,10 +89,7 @@ fn MachineOptions.design(self, program: Program) -> Design {
   }
 
   list = @ideal else return design
-  ideal = ideal_list.parse(list, program) catch e {
-    fail Failure.bad_input("--ideal: {e.message()}")
-  }
-
+  ideal = ideal_list.parse(list, program) catch e { fail Failure.bad_input("--ideal: {e}") }
   Design { ..design, ideal }
 }
 
