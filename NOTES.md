@@ -44,8 +44,7 @@ These are the ones that neither SPEC.md nor README.md gives.
 - A cycle cancels for one cause: the oldest of its mispredicted branches and of the loads that read too
   early for its stores. Only that one is counted, with all of the canceled instructions. If it's a load,
   `learn` learns just the pair that's blamed, and a store that's known in a later cycle takes no blame.
-- Waits are only counted for loads that retire. Collisions and mispredictions are counted when they
-  happen, even on a wrong path, and `learn` learns from those collisions too.
+- On a wrong path, a misprediction is counted too, and `learn` learns from a collision.
 - `learn` has room for any number of pairs, and only a collision teaches a new one. It forgets one after
   `--patience` needless waits in a row, and a collision or a needed wait that's blamed on that pair
   starts the count again.

@@ -5,6 +5,7 @@ import server/scenarios { CommandResult, run_command, start_command, write_file 
 
 pub const histogram: [u8] = embed "../examples/histogram.s"
 const mailbox: [u8] = embed "../examples/mailbox.s"
+const readme: [u8] = embed "../README.md"
 
 // The load at 3 is beside the slow store at 2, and the load at 4 is inside it.
 pub const two_loads = "set r2, -1\ndiv r1, r0, 1\nst4 [r1+8], r2\nld1 r3, [12]\nld2 r4, [11]\n"
@@ -31,6 +32,13 @@ pub fn mailbox_report(command: Str, options: Str) -> Text {
 pub fn mailbox_cycles(options: Str) -> List<Int> {
   row = mailbox_report("run", options).lines()[1].replace(",", "")
   row.words().filter_map(word => word.to_int())
+}
+
+test "README.md shows all that its main example prints" with scenarios {
+  with_tool(() => {
+    printed = run_command("run -", input: mailbox).stdout
+    expect readme.contains("run examples/mailbox.s\n\n```text\n{printed}```\n")
+  })
 }
 
 test "learning beats both of the others on the mailbox, and the options change the machine"
